@@ -1,0 +1,82 @@
+// A look is one way that a tile can appear: in one turn and one palette.
+import ./palette { Palette }
+import ./picture { Picture, Pixel, pixel_count, tile_size }
+import ./tile { Tile }
+import ./turn { Turn }
+
+// Everything that's offered or placed is a Look, and only this file can make one.
+pub type Look {
+  pub readonly tile: Frozen<Tile>,
+  pub readonly turn: Turn,
+  pub readonly palette: Palette,
+  pub readonly picture: Frozen<Picture>,
+}
+  claim if @tile.is_upright { @turn == :unturned }
+  claim @palette == @tile.palette or @tile.swaps.has(@palette)
+  claim @picture == paint(@tile, @turn, @palette)
+
+// Returns none if the tile's artist doesn't permit it.
+pub fn Look.of(tile: Frozen<Tile>, turn: Turn, palette: Palette) -> Look? {
+  claim (result is not none) == tile.permits(turn, palette)
+
+  if not tile.permits(turn, palette) { return none }
+  Look { tile, turn, palette, picture: Frozen.of(paint(tile, turn, palette)) }
+}
+
+pub fn Look.is_turned(self) -> Bool { @turn != :unturned }
+pub fn Look.is_recolored(self) -> Bool { @palette != @tile.palette }
+
+fn paint(tile: Tile, turn: Turn, palette: Palette) -> Picture {
+  var picture: Picture = [0; pixel_count]
+  for index in 0..pixel_count {
+    source = turn.source(Pixel { x: index % tile_size, y: index / tile_size })
+    picture[index] = palette.color(tile.drawing[source.index()])
+  }
+
+  picture
+}
+
+// Returns each different picture that the tile may show. Of several that are the same, the one
+// that's kept is in the tile's own palette if possible, and then unturned if possible.
+pub fn looks_of(tile: Frozen<Tile>) -> List<Look> {
+  claim every look in result { look.tile == tile }
+  claim every later in 0..result.size {
+    every earlier in 0..later { result[earlier].picture != result[later].picture }
+  }
+
+  claim every palette: Palette { has_every_turn(result, tile, palette) }
+
+  var looks = List<Look>()
+  add_turns(edit looks, tile, tile.palette)
+  for palette in tile.swaps { add_turns(edit looks, tile, palette) }
+  looks
+}
+
+fn add_turns(edit looks: List<Look>, tile: Frozen<Tile>, palette: Palette) {
+  claim has_every_turn(looks, tile, palette)
+  claim every other: Palette {
+    if has_every_turn(old looks, tile, other) { has_every_turn(looks, tile, other) }
+  }
+
+  for turn in Turn.all {
+    look = Look.of(tile, turn, palette) else continue
+    if not looks.any(other => other.picture == look.picture) { looks.push(look) }
+  }
+}
+
+spec fn has_every_turn(looks: [Look], tile: Tile, palette: Palette) -> Bool {
+  every turn in Turn.all {
+    if tile.permits(turn, palette) {
+      any look in looks { look.picture == paint(tile, turn, palette) }
+    }
+  }
+}
+
+// Whatever its turn is called, no pixel of an upright tile ever moves.
+pub proof fn upright_pixels_stay_put(look: Look) {
+  claim if look.tile.is_upright {
+    every index in 0..pixel_count {
+      look.picture[index] == look.palette.color(look.tile.drawing[index])
+    }
+  }
+}

@@ -1,0 +1,43 @@
+// A tile as its artist drew it, with what they allow to be done to it.
+import ./palette { Ink, Palette }
+import ./picture { pixel_count }
+import ./turn { Turn }
+
+pub table Artist | label: Str {
+  bram           | "Bram"
+  ines           | "Ines"
+  kofi           | "Kofi"
+  odile          | "Odile"
+  priya          | "Priya"
+  yuki           | "Yuki"
+}
+
+pub table Terrain | label: Str {
+  coast           | "Coast"
+  crag            | "Crag"
+  farm            | "Farm"
+  forest          | "Forest"
+  meadow          | "Meadow"
+  river           | "River"
+  road            | "Road"
+  sea             | "Sea"
+  village         | "Village"
+}
+
+// The inks go row by row, from the top left.
+pub type Drawing = [Ink; pixel_count]
+
+pub data Tile {
+  id: Int,
+  name: Text,
+  artist: Artist,
+  terrain: Terrain,
+  drawing: Drawing,
+  palette: Palette,      // The one that it was drawn in.
+  swaps: List<Palette>,  // The others that it may be recolored to.
+  is_upright: Bool,
+}
+
+pub fn Tile.permits(self, turn: Turn, palette: Palette) -> Bool {
+  (turn == :unturned or not @is_upright) and (palette == @palette or @swaps.has(palette))
+}
