@@ -1,6 +1,7 @@
 // Small hand-made tiles for the tests of the rules.
 import ./look { Look }
 import ./palette { Ink, Palette }
+import ./scene { Cell, Scene }
 import ./tile { Artist, Drawing, Terrain, Tile }
 
 // A summer tile of one ink, with a red dot at each (x, y).
@@ -21,4 +22,13 @@ pub fn dotted(
 
 pub fn as_drawn(tile: Frozen<Tile>) -> Look {
   Look.of(tile, :unturned, tile.palette) else panic("a tile may always be used as it was drawn")
+}
+
+pub const middle = Cell { column: 5, row: 4 }
+
+// A scene with each tile at its (column, row), as it was drawn.
+pub fn scene_with(placed: [(Int, Int, Frozen<Tile>)]) -> Scene {
+  var scene = Scene()
+  for (column, row, tile) in placed { scene.put(Cell { column, row }, as_drawn(tile)) }
+  scene
 }
