@@ -1,5 +1,5 @@
 // Whether a picture's borders continue its neighbors' colors.
-import ./picture { Offset, Picture, Pixel, Side, border_pixel, last, opposite, tile_size }
+import ./picture { Offset, Picture, Pixel, Side, border_pixel, edge_of, last, opposite, tile_size }
 import ./scene { Cell, Scene, columns, rows }
 
 // This is what it means for a pixel to disagree: it touches a pixel of another color in a placed
@@ -73,6 +73,8 @@ pub fn is_exact(scene: Scene, cell: Cell, picture: Picture) -> Bool {
 }
 
 fn joins(picture: Picture, side: Side, neighbor: Picture) -> Bool {
+  claim result == (edge_of(picture, side) == edge_of(neighbor, opposite(side)))
+
   for along in 0..tile_size {
     if not agrees_at(picture, side, along, neighbor) { return false }
   }
@@ -105,4 +107,17 @@ spec fn disagrees_on(side: Side, scene: Scene, cell: Cell, picture: Picture, pix
 proof fn one_side_disagrees(scene: Scene, cell: Cell, picture: Picture, pixel: Pixel) {
   claim disagrees(scene, cell, picture, pixel)
     == (any side in Side.all { disagrees_on(side, scene, cell, picture, pixel) })
+}
+
+// An exact fit, said a border at a time.
+pub proof fn exact_by_edges(scene: Scene, cell: Cell, picture: Picture) {
+  claim fits_exactly(scene, cell, picture)
+    == (every side in Side.all { meets(scene, cell, picture, side) })
+
+  prove is_exact(scene, cell, picture) == fits_exactly(scene, cell, picture)
+}
+
+pub spec fn meets(scene: Scene, cell: Cell, picture: Picture, side: Side) -> Bool {
+  neighbor = scene.neighbor(cell, side) else return true
+  edge_of(picture, side) == edge_of(neighbor.picture, opposite(side))
 }

@@ -53,7 +53,7 @@ pub fn Scene.put(edit self, cell: Cell, take look: Look?) {
   @looks[cell.index()] = look
 }
 
-pub fn Scene.after_placing(self, cell: Cell, look: Look) -> Scene {
+pub fn Scene.after_putting(self, cell: Cell, look: Look?) -> Scene {
   var after = self
   after.put(cell, look)
   after
