@@ -1,6 +1,6 @@
 // A look is one way that a tile can appear: in one turn and one palette.
 import ./palette { Palette }
-import ./picture { Picture, Pixel, pixel_count, tile_size }
+import ./picture { Picture, Pixel, pixel_count }
 import ./tile { Tile }
 import ./turn { Turn }
 
@@ -29,7 +29,7 @@ pub fn Look.is_recolored(self) -> Bool { @palette != @tile.palette }
 fn paint(tile: Tile, turn: Turn, palette: Palette) -> Picture {
   var picture: Picture = [0; pixel_count]
   for index in 0..pixel_count {
-    source = turn.source(Pixel { x: index % tile_size, y: index / tile_size })
+    source = turn.source(Pixel.at(index))
     picture[index] = palette.color(tile.drawing[source.index()])
   }
 

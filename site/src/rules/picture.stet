@@ -16,6 +16,8 @@ pub type Edge = [Color; tile_size]
 pub type Offset = Int where 0 <= it < tile_size
 pub data Pixel { x: Offset, y: Offset }
 
+pub fn Pixel.at(index: Int) -> Pixel { Pixel { x: index % tile_size, y: index / tile_size } }
+pub fn Pixel.is_on_border(self) -> Bool { @x == 0 or @x == last or @y == 0 or @y == last }
 pub fn Pixel.index(self) -> Int { @y * tile_size + @x }
 
 pub type Side = north | east | south | west
