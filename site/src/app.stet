@@ -1,14 +1,41 @@
-import ./art/bitmap { Bitmap }
-import ./art/collective
-import ./art/starters { Starter }
-import ./rules/look { looks_of }
+import viewport
+import extra/panes { Pane, Panes }
+import ./views/board { Board }
+import ./views/results { Results }
 
-live library = collective.draw_library().flat_map(looks_of)
+const layout = [
+  Pane { label: "Scene pane", least: 480 },
+  Pane { label: "Library pane", size: 479, least: 340 },
+]
+
+// In a narrower window the library goes under the scene. The style sheets use the same width.
+const least_width_for_panes = 900
 
 view Page() {
-  <main>
-    for starter in Starter.all {
-      <img src={Bitmap.of_scene(starter.lay(@library)).enlarged(4).url()} alt={starter.label}/>
-    }
-  </main>
+  <div class="app dark">
+    <header class="top">
+      <hgroup>
+        <h1>"Tile That Fits Here"</h1>
+        <p class="wide-only">"Click a hole to find the tiles that join it."</p>
+      </hgroup>
+    </header>
+    <main>
+      if viewport.width >= least_width_for_panes {
+        <Panes panes={layout}>
+          view pane(index) {
+            if index == 0 { <Easel/> } else { <Results/> }
+          }
+        </Panes>
+      } else {
+        <Easel/>
+        <Results/>
+      }
+    </main>
+  </div>
+}
+
+view Easel() {
+  <div class="easel">
+    <Board/>
+  </div>
 }

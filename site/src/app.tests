@@ -1,5 +1,41 @@
 import test_tabs { css, open_tab }
+import ./page { cards, cell }
 
-test "the page shows each starter scene" with test_tabs {
-  expect open_tab("/").count(css("img")) == 3
+with test_tabs
+
+test "a gap in the road takes every lane but Bram's, which is too wide" {
+  tab = open_tab("/")
+  tab.click(cell("B5"))
+  expect tab.is_visible("335 tiles, tried against 4 neighbors.")
+  expect cards(tab, "exact")
+    == ["Lane by Ines", "Lane by Kofi", "Lane by Odile", "Lane by Priya", "Lane by Yuki"]
+  expect tab.texts(css(".exact h3")) == ["Exact fits 5"]
+  expect tab.count(css(".exact .mark")) == 0
+  expect tab.texts(css(".near .offer"))
+    .any(card => card.starts_with("Lane Bram Not turned, summer swap 8 pixels off"))
+}
+
+test "a card steps round the turns that fit, and an upright tile has none" {
+  tab = open_tab("/")
+  tab.click(cell("H3"))
+  expect tab.texts(css(".exact .offer"))[0] == "River bend Ines Turned halfway 1/2"
+  tab.click("Previous look of River bend by Ines")
+  expect tab.texts(css(".exact .offer"))[0] == "River bend Ines Mirrored, turned left 2/2"
+  tab.click("Next look of River bend by Ines")
+  expect tab.texts(css(".exact .offer"))[0] == "River bend Ines Turned halfway 1/2"
+
+  tab.click(cell("I6"))
+  expect tab.texts(css(".exact .offer")).has("Cottage Ines Upright")
+}
+
+test "a lane that would run into the side of the river warns of that hole" {
+  tab = open_tab("/")
+  tab.click(cell("I6"))
+  expect tab.texts(css(".exact .offer")).has("Lane Ines Not turned Nothing would fit H6 1/4")
+}
+
+test "the whole library can be browsed" {
+  tab = open_tab("/")
+  tab.click("Whole library")
+  expect tab.count(css(".offer")) == 335
 }

@@ -1,0 +1,65 @@
+// One tile in the results. Its arrows step through the ways that it fits.
+import icons { Icon }
+import ../rules/offers { Offer }
+import ../rules/scene { Cell }
+import ../rules/search { Candidate }
+import ../state/finder
+import ./pictures { InPlace, TileImage, Trial }
+import ./words
+
+pub view Card(offer: Offer) {
+  live number = finder.way_number(offer)
+  live way = offer.ways[@number]
+
+  <li class="offer">
+    if finder.selected is some(cell) {
+      <Fitting way={@way} cell={cell}/>
+    } else {
+      <TileImage look={@way.look}/>
+    }
+    <span class="name">{@way.look.tile.name}</span>
+    <small class="artist">{@way.look.tile.artist.label}</small>
+    <small class="treatment">{words.treatment(@way.look)}</small>
+    if finder.selected is some(cell) { <Cautions way={@way} cell={cell}/> }
+    if offer.ways.size > 1 { <Stepper offer={offer} number={@number}/> }
+  </li>
+}
+
+view Fitting(way: Candidate, cell: Cell) {
+  <InPlace cell={cell} margin={2}><Trial way={way} cell={cell}/></InPlace>
+}
+
+view Cautions(way: Candidate, cell: Cell) {
+  <div class="cautions" id="cautions-{way.look.tile.id}">
+    if not way.is_exact() { <small class="off">{words.verdict(way)}</small> }
+    if not way.dead_ends.is_empty() {
+      <small class="strands">
+        <Icon name={icons.triangle_alert}/>" Nothing would fit {words.stranded(way, cell)}"
+      </small>
+    }
+  </div>
+}
+
+view Stepper(offer: Offer, number: Int) {
+  title = words.title(offer.ways[0].look)
+
+  <div class="stepper">
+    <button
+      type="button"
+      class="ghost icon small"
+      aria-label="Previous look of {title}"
+      on.click={finder.step(offer.tile_id, -1)}
+    >
+      <Icon name={icons.chevron_left}/>
+    </button>
+    <small>"{number + 1}/{offer.ways.size}"</small>
+    <button
+      type="button"
+      class="ghost icon small"
+      aria-label="Next look of {title}"
+      on.click={finder.step(offer.tile_id, 1)}
+    >
+      <Icon name={icons.chevron_right}/>
+    </button>
+  </div>
+}

@@ -1,0 +1,57 @@
+// The library, narrowed to the selected cell.
+import ../rules/offers { Offer }
+import ../rules/scene { Cell }
+import ../state/finder
+import ../state/library
+import ../state/work
+import ./card { Card }
+
+pub view Results() {
+  <section id="results" aria-label="Library" tabindex="-1">
+    <header>
+      if finder.selected is some(cell) {
+        <hgroup><h2>"What fits {cell.name()}"</h2><p>{what_was_tried(cell)}</p></hgroup>
+        <button type="button" class="small" on.click={finder.select(none)}>"Whole library"</button>
+      } else {
+        <hgroup>
+          <h2>"The whole library"</h2><p>"Click a hole in the scene to see what fits it."</p>
+        </hgroup>
+      }
+    </header>
+    if finder.selected is none {
+      <Shelf kind="all" title="Tiles" offers={finder.listed}>"No tile passes these filters."</Shelf>
+    } else {
+      <Shelf
+        kind="exact"
+        title="Exact fits"
+        offers={finder.listed.filter(offer => offer.is_exact())}
+      >
+        "Nothing in the library fits here exactly. Try a near fit, or change a neighbor."
+      </Shelf>
+      <Shelf
+        kind="near"
+        title="Near fits"
+        offers={finder.listed.filter(offer => not offer.is_exact())}
+      >
+        "No other tile comes close enough."
+      </Shelf>
+    }
+  </section>
+}
+
+fn what_was_tried(cell: Cell) -> Text {
+  count = work.scene.neighbor_count(cell)
+  if count == 0 { return "It has no neighbors yet, so anything fits." }
+  "{library.tiles.size} tiles, tried against {count.with_noun("neighbor", "neighbors")}."
+}
+
+// The children are shown if there are no offers.
+view Shelf(kind: Literal, title: Str, offers: [Offer], children: view()) {
+  <section class="shelf {kind}">
+    <h3>"{title} " <span class="badge">"{offers.size}"</span></h3>
+    if offers.is_empty() { <p class="muted">children()</p> }
+    <ul>
+      for offer in offers { <Card offer={offer}/> }
+    </ul>
+  </section>
+}
