@@ -20,6 +20,7 @@ img, svg { image-rendering: pixelated; }
 .top hgroup { display: flex; flex-direction: row; align-items: baseline; gap: 1rem; }
 .top h1 { font-size: 1.1rem; }
 .top p { margin: 0; font-size: 0.875rem; }
+.toolbar { --gap: 0.25rem; }
 .easel { display: grid; grid-template-columns: minmax(0, 1fr); gap: 0.6rem; padding: 0.5rem; }
 
 @media (min-width: 900px) {

@@ -1,5 +1,7 @@
 import viewport
 import extra/panes { Pane, Panes }
+import widgets/tooltips
+import ./views/toolbar { Toolbar }
 import ./views/board { Board }
 import ./views/results { Results }
 
@@ -18,6 +20,7 @@ view Page() {
         <h1>"Tile That Fits Here"</h1>
         <p class="wide-only">"Click a hole to find the tiles that join it."</p>
       </hgroup>
+      <Toolbar/>
     </header>
     <main>
       if viewport.width >= least_width_for_panes {
@@ -31,6 +34,7 @@ view Page() {
         <Results/>
       }
     </main>
+    <tooltips.Tooltips/>
   </div>
 }
 

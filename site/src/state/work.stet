@@ -1,7 +1,42 @@
-// The scene that's being worked on.
+// The scene that's being worked on. Each change is saved at once, and can be undone.
+import storage
+import extra/undo
 import ../art/bitmap { Bitmap }
 import ../art/starters { Starter }
+import ../rules/look { Look }
+import ../rules/saved { Saved }
+import ../rules/scene { Cell, Scene }
 import ./library
 
-pub live scene = Starter.harbor.lay(library.looks)
+var history = undo.History<Saved>.new(max_steps: 200)
+
+// Undo mustn't erase what another tab has done, so a change from there clears the history.
+live slot = storage.slot(
+  "scene",
+  Saved.of(Starter.harbor.lay(library.looks)),
+  on.outside_change: @history.clear(),
+)
+
+pub live scene = @slot.value.restore(library.tiles)
 pub live scene_url = Bitmap.of_scene(@scene).url()
+pub live can_undo = @history.can_undo()
+pub live can_redo = @history.can_redo()
+
+// Putting none lifts out the cell's tile.
+pub fn put(cell: Cell, look: Look?) { change_to(@scene.after_putting(cell, look)) }
+
+pub fn change_to(next: Scene) {
+  if next == @scene { return }
+  @history.record(@slot.value)
+  @slot.set(Saved.of(next))
+}
+
+pub fn step_back() {
+  var version = copy @slot.value
+  if @history.undo(edit version) { @slot.set(version) }
+}
+
+pub fn step_forward() {
+  var version = copy @slot.value
+  if @history.redo(edit version) { @slot.set(version) }
+}

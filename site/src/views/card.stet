@@ -4,6 +4,7 @@ import ../rules/offers { Offer }
 import ../rules/scene { Cell }
 import ../rules/search { Candidate }
 import ../state/finder
+import ../state/work
 import ./pictures { InPlace, TileImage, Trial }
 import ./words
 
@@ -26,7 +27,16 @@ pub view Card(offer: Offer) {
 }
 
 view Fitting(way: Candidate, cell: Cell) {
-  <InPlace cell={cell} margin={2}><Trial way={way} cell={cell}/></InPlace>
+  <button
+    type="button"
+    class="plain pick"
+    aria-label="Place {words.title(way.look)}"
+    aria-describedby="cautions-{way.look.tile.id}"
+    on.click={work.put(cell, way.look)}
+  >
+    <InPlace cell={cell} margin={2}><Trial way={way} cell={cell}/></InPlace>
+    if work.scene.at(cell) == way.look { <span class="placed">"Placed"</span> }
+  </button>
 }
 
 view Cautions(way: Candidate, cell: Cell) {

@@ -1,0 +1,58 @@
+import test_tabs { css, open_blank_tab, open_tab }
+import ../page { cell, contents }
+
+with test_tabs
+
+test "a tile is placed, replaced, undone and redone" {
+  tab = open_tab("/")
+  expect tab.is_disabled("Undo")
+  tab.click(cell("B5"))
+  tab.click("Place Lane by Ines")
+  tab.click("Place Lane by Yuki")
+  expect contents(tab, "B5") == "Lane by Yuki"
+  expect tab.texts(css(".offer:has(.placed) .artist")) == ["Yuki"]
+  tab.click("Undo")
+  expect contents(tab, "B5") == "Lane by Ines"
+  tab.click("Redo")
+  expect contents(tab, "B5") == "Lane by Yuki" and tab.is_disabled("Redo")
+}
+
+test "a double click on a card is one step" {
+  tab = open_tab("/")
+  tab.click(cell("B5"))
+  tab.double_click("Place Lane by Ines")
+  tab.click("Undo")
+  expect contents(tab, "B5") == "hole" and tab.is_disabled("Undo")
+}
+
+test "the turn and palette that a card shows are placed, and last through a reload" {
+  tab = open_tab("/")
+  tab.click(cell("B5"))
+  tab.click("Next look of Lane by Priya")
+  tab.click("Place Lane by Priya")
+  tab.reload()
+  tab.click(cell("B5"))
+  expect not tab.is_visible("Placed")
+  tab.click("Next look of Lane by Priya")
+  expect tab.texts(css(".offer:has(.placed) .treatment")) == ["Turned halfway, summer swap"]
+}
+
+test "undo doesn't erase another tab's work" {
+  (first, second) = (open_tab("/"), open_tab("/"))
+  first.click(cell("B5"))
+  second.click(cell("I6"))
+  first.click("Place Lane by Ines")
+  second.click("Place Oak by Ines")
+  for tab in [first, second] {
+    expect contents(tab, "B5") == "Lane by Ines" and contents(tab, "I6") == "Oak by Ines"
+  }
+
+  expect first.is_disabled("Undo")
+}
+
+test "a stored scene that can't be read gives way to the first starter" {
+  tab = open_blank_tab()
+  tab.store(:local, "scene", `{"placements": [{"column": 99}]}`)
+  tab.visit("/")
+  expect tab.count(css(".cell.hole")) == 11
+}
