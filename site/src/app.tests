@@ -36,6 +36,6 @@ test "a lane that would run into the side of the river warns of that hole" {
 
 test "the whole library can be browsed" {
   tab = open_tab("/")
-  tab.click("Whole library")
+  tab.click("Browse all")
   expect tab.count(css(".offer")) == 335
 }

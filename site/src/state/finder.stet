@@ -2,11 +2,13 @@
 import ../rules/offers { Filters, Offer }
 import ../rules/scene { Cell }
 import ../rules/search { Candidate }
+import ../rules/tile { Artist, Terrain }
 import ./library
 import ./work
 
 // With no cell selected, the whole library is listed.
 pub var selected: Cell? = Cell { column: 8, row: 5 }
+pub var filters = Filters {}
 
 // How many times each tile's card has been stepped on, by the tile's id.
 var steps = Map<Int, Int>()
@@ -17,7 +19,11 @@ live candidates = if @selected is some(cell) {
   library.looks.map(look => Candidate { look, clashes: [], dead_ends: [] })
 }
 
-pub live listed = offers.offers(@candidates, Filters {})
+pub live listed = offers.offers(@candidates, @filters)
+pub live counts = offers.facet_counts(@candidates, @filters)
+
+// This takes no notice of the filters.
+pub live has_exact_fit = @candidates.any(found => found.is_exact())
 
 pub fn select(cell: Cell?) {
   @selected = cell
@@ -31,3 +37,16 @@ pub fn way_number(offer: Offer) -> Int {
 }
 
 pub fn step(tile_id: Int, change: Int) { @steps.get_or_insert(tile_id, 0) += change }
+
+// A card's ways may change with the filters, so each goes back to its best one.
+pub fn set_filters(next: Filters) {
+  @filters = next
+  @steps.clear()
+}
+
+pub fn toggle_artist(artist: Artist) { toggle(edit @filters.artists, artist) }
+pub fn toggle_terrain(terrain: Terrain) { toggle(edit @filters.terrains, terrain) }
+
+fn toggle<T: Equal + Copy + Owned>(edit chosen: List<T>, choice: T) {
+  if chosen.has(choice) { chosen.retain(other => other != choice) } else { chosen.push(choice) }
+}

@@ -1,5 +1,6 @@
 #results { position: relative; height: 100%; padding: 0.75rem 1rem 1rem; overflow-y: auto; outline: none; scrollbar-gutter: stable; }
 header { display: flex; align-items: start; justify-content: space-between; gap: 0.5rem; }
+hgroup { flex: 1; }
 h2 { font-size: 1.15rem; }
 hgroup p, .muted { margin: 0; font-size: 0.8125rem; }
 h3 { margin: 0.9rem 0 0.5rem; font-size: 0.9rem; }

@@ -1,23 +1,32 @@
 // The library, narrowed to the selected cell.
-import ../rules/offers { Offer }
+import ../rules/offers { Filters, Offer }
 import ../rules/scene { Cell }
 import ../state/finder
 import ../state/library
 import ../state/work
 import ./card { Card }
+import ./facets { Facets }
 
 pub view Results() {
   <section id="results" aria-label="Library" tabindex="-1">
     <header>
       if finder.selected is some(cell) {
         <hgroup><h2>"What fits {cell.name()}"</h2><p>{what_was_tried(cell)}</p></hgroup>
-        <button type="button" class="small" on.click={finder.select(none)}>"Whole library"</button>
       } else {
         <hgroup>
           <h2>"The whole library"</h2><p>"Click a hole in the scene to see what fits it."</p>
         </hgroup>
       }
+      if finder.filters != (Filters {}) {
+        <button type="button" class="small ghost" on.click={finder.set_filters(Filters {})}>
+          "Reset filters"
+        </button>
+      }
+      if finder.selected is not none {
+        <button type="button" class="small" on.click={finder.select(none)}>"Browse all"</button>
+      }
     </header>
+    <Facets/>
     if finder.selected is none {
       <Shelf kind="all" title="Tiles" offers={finder.listed}>"No tile passes these filters."</Shelf>
     } else {
@@ -26,7 +35,11 @@ pub view Results() {
         title="Exact fits"
         offers={finder.listed.filter(offer => offer.is_exact())}
       >
-        "Nothing in the library fits here exactly. Try a near fit, or change a neighbor."
+        if finder.has_exact_fit {
+          "There's an exact fit, but the filters hide it."
+        } else {
+          "Nothing in the library fits here exactly. Try a near fit, or change a neighbor."
+        }
       </Shelf>
       <Shelf
         kind="near"

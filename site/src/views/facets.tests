@@ -1,0 +1,52 @@
+import test_tabs { BrowserTab, css, open_tab }
+import ../page { cards, cell }
+
+with test_tabs
+
+fn at_the_gap_in_the_road() -> BrowserTab {
+  tab = open_tab("/")
+  tab.click(cell("B5"))
+  tab
+}
+
+test "the facets count what they would list" {
+  tab = at_the_gap_in_the_road()
+  tab.type("Most pixels off", "0")
+  expect cards(tab, "near").is_empty()
+  tab.click("Yuki")
+  tab.click("Kofi")
+  expect cards(tab, "exact") == ["Lane by Kofi", "Lane by Yuki"]
+  expect tab.texts(css("[aria-label=Artist] .choice"))
+    == ["Bram 0", "Ines 1", "Kofi 1", "Odile 1", "Priya 1", "Yuki 1"]
+  expect tab.texts(css("[aria-label=Terrain] .choice:not(.barren)")) == ["Road 2"]
+  tab.click("Kofi")
+  expect cards(tab, "exact") == ["Lane by Yuki"]
+}
+
+test "when the filters hide every exact fit, the page says so, and they can be reset" {
+  tab = at_the_gap_in_the_road()
+  tab.click("Sea")
+  expect tab.is_visible("There's an exact fit, but the filters hide it.")
+  tab.click("Reset filters")
+  expect cards(tab, "exact").size == 5 and not tab.is_checked("Sea")
+}
+
+test "turns and palette swaps can each be switched off" {
+  tab = at_the_gap_in_the_road()
+  tab.click("Palette swaps")
+  expect cards(tab, "exact") == ["Lane by Ines", "Lane by Kofi", "Lane by Odile"]
+  tab.click(cell("H3"))
+  expect cards(tab, "exact").has("River bend by Ines")
+  tab.click("Turns")
+  expect cards(tab, "exact").is_empty()
+}
+
+test "a warning goes by the whole library, whatever the filters hide" {
+  tab = open_tab("/")
+  tab.click(cell("I6"))
+  tab.click("Road")
+  tab.click("Ines")
+
+  // J6 can take a pier, though that's a coast tile.
+  expect tab.texts(css(".exact .offer")).has("Lane Ines Not turned Nothing would fit H6 1/4")
+}
