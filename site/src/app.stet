@@ -3,6 +3,7 @@ import extra/panes { Pane, Panes }
 import widgets/tooltips
 import ./views/toolbar { Toolbar }
 import ./views/board { Board }
+import ./views/close_up { CloseUp }
 import ./views/results { Results }
 
 const layout = [
@@ -41,5 +42,6 @@ view Page() {
 view Easel() {
   <div class="easel">
     <Board/>
+    <CloseUp/>
   </div>
 }

@@ -1,4 +1,5 @@
 // Helpers for the page tests.
+import codec
 import test_tabs { BrowserTab, css }
 
 // The button of a cell such as "H6".
@@ -13,4 +14,20 @@ pub fn cards(tab: BrowserTab, shelf: Str) -> List<Text> {
 // What the scene says is in a cell, as in "Lane by Ines" or "hole".
 pub fn contents(tab: BrowserTab, name: Str) -> Text {
   tab.name_of(cell(name)).replace("{name}: ", "")
+}
+
+// The (x, y) in its tile of each pixel that's marked in one part of the page, in order.
+pub fn marks(tab: BrowserTab, part: Str) -> List<(Int, Int)> {
+  List
+    .filled_by(tab.count(css("{part} .mark")), at => {
+      mark = css("{part} .mark:nth-of-type({at + 1})")
+      (tab.attribute(mark, "x")?.to_int() else -1, tab.attribute(mark, "y")?.to_int() else -1)
+    })
+    .sorted()
+}
+
+// The PNG that an SVG image shows.
+pub fn png_of(tab: BrowserTab, selector: Str) -> List<u8> {
+  url = tab.attribute(css(selector), "href") else panic("it has no picture")
+  codec.from_base64(url.replace("data:image/png;base64,", "")) else panic("it isn't base64")
 }

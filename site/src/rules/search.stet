@@ -36,6 +36,15 @@ pub fn search(library: [Look], scene: Scene, cell: Cell) -> List<Candidate> {
   candidates
 }
 
+// Describes one look in `cell`, however badly it fits.
+pub fn judge(library: [Look], scene: Scene, cell: Cell, look: Look) -> Candidate {
+  claim result.look == look and is_truthful(result, library, scene, cell)
+
+  dead_ends =
+    Side.all.filter(side => is_unanswered(answerable_edges(library, scene, cell, side), look, side))
+  Candidate { look, clashes: clashes(scene, cell, look.picture), dead_ends }
+}
+
 // Everything that a candidate says of itself is so.
 spec fn is_truthful(found: Candidate, library: [Look], scene: Scene, cell: Cell) -> Bool {
   picture = found.look.picture

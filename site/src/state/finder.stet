@@ -1,4 +1,5 @@
 // The search. Its results are all derived, so they can't fall behind the scene.
+import ../rules/look { Look }
 import ../rules/offers { Filters, Offer }
 import ../rules/scene { Cell }
 import ../rules/search { Candidate }
@@ -13,6 +14,9 @@ pub var filters = Filters {}
 // How many times each tile's card has been stepped on, by the tile's id.
 var steps = Map<Int, Int>()
 
+// The id of the tile whose card has the pointer or the focus.
+var pointed_at: Int? = none
+
 live candidates = if @selected is some(cell) {
   search.search(library.looks, work.scene, cell)
 } else {
@@ -25,8 +29,28 @@ pub live counts = offers.facet_counts(@candidates, @filters)
 // This takes no notice of the filters.
 pub live has_exact_fit = @candidates.any(found => found.is_exact())
 
+pub live previewed = @listed
+  .first_where(offer => offer.tile_id == @pointed_at)
+  .map(offer => offer.ways[way_number(offer)])
+
+// How well the tile that's in the selected cell fits there.
+pub live placed: Candidate? = if @selected is some(cell) and work.scene.at(cell) is some(look) {
+  search.judge(library.looks, work.scene, cell, look)
+} else {
+  none
+}
+
+pub fn point_at(tile_id: Int?) { @pointed_at = tile_id }
+
+// The preview ends, or after an undo it would look as if the tile were still there.
+pub fn place(cell: Cell, look: Look) {
+  work.put(cell, look)
+  @pointed_at = none
+}
+
 pub fn select(cell: Cell?) {
   @selected = cell
+  @pointed_at = none
   @steps.clear()
   Window.scroll("results", 0, 0)
 }
@@ -36,7 +60,10 @@ pub fn way_number(offer: Offer) -> Int {
   (@steps.get(offer.tile_id) else 0).floor_mod(offer.ways.size)
 }
 
-pub fn step(tile_id: Int, change: Int) { @steps.get_or_insert(tile_id, 0) += change }
+pub fn step(tile_id: Int, change: Int) {
+  @steps.get_or_insert(tile_id, 0) += change
+  @pointed_at = tile_id
+}
 
 // A card's ways may change with the filters, so each goes back to its best one.
 pub fn set_filters(next: Filters) {

@@ -3,7 +3,7 @@ import extra/zoomable { Zoomable }
 import ../rules/scene { Cell, all_cells }
 import ../state/finder
 import ../state/work
-import ./pictures { SceneImage, scene_height, scene_width }
+import ./pictures { SceneImage, Trial, scene_height, scene_width }
 import ./words
 
 pub view Board() {
@@ -11,6 +11,9 @@ pub view Board() {
     <div class="board">
       <svg viewBox="0 0 {scene_width} {scene_height}" aria-hidden="true">
         <SceneImage/>
+        if finder.selected is some(cell) and finder.previewed is some(way) {
+          <Trial way={way} cell={cell}/>
+        }
       </svg>
       <div class="cells">
         for cell in all_cells key cell.index() { <CellButton cell={cell}/> }

@@ -12,7 +12,13 @@ pub view Card(offer: Offer) {
   live number = finder.way_number(offer)
   live way = offer.ways[@number]
 
-  <li class="offer">
+  <li
+    class="offer"
+    on.pointerenter={finder.point_at(offer.tile_id)}
+    on.pointerleave={finder.point_at(none)}
+    on.focusin={finder.point_at(offer.tile_id)}
+    on.focusout={finder.point_at(none)}
+  >
     if finder.selected is some(cell) {
       <Fitting way={@way} cell={cell}/>
     } else {
@@ -32,7 +38,7 @@ view Fitting(way: Candidate, cell: Cell) {
     class="plain pick"
     aria-label="Place {words.title(way.look)}"
     aria-describedby="cautions-{way.look.tile.id}"
-    on.click={work.put(cell, way.look)}
+    on.click={finder.place(cell, way.look)}
   >
     <InPlace cell={cell} margin={2}><Trial way={way} cell={cell}/></InPlace>
     if work.scene.at(cell) == way.look { <span class="placed">"Placed"</span> }

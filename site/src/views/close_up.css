@@ -1,0 +1,23 @@
+/* Its height doesn't follow its words, so pointing at a card never moves that card. */
+.close-up { display: flex; gap: 1rem; height: 222px; padding: 12px; border: 1px solid var(--border); border-radius: 8px; outline: none; background: var(--card); }
+.loupe { flex: none; width: 196px; }
+.notes { display: flex; flex: 1; flex-direction: column; gap: 0.45rem; min-width: 0; overflow-y: auto; }
+.notes .row { --gap: 0.4rem; margin-top: auto; }
+h2 { font-size: 1.15rem; }
+p { margin: 0; font-size: 0.875rem; line-height: 1.35; }
+.good strong { color: var(--exact); }
+.bad strong { color: var(--clash-text); }
+.caution { color: var(--stranded); }
+.legend { align-self: end; margin: 0; padding: 0; font-size: 0.75rem; list-style: none; }
+.legend li { display: flex; align-items: center; gap: 6px; margin: 2px 0 0; }
+.key { width: 12px; height: 12px; font-weight: 700; line-height: 12px; text-align: center; }
+.clash { background: var(--clash); }
+.stranded { background: var(--stranded-fill); color: var(--stranded); }
+
+@media (max-width: 899px) {
+  .close-up { gap: 0.6rem; height: 158px; padding: 8px; }
+  .loupe { width: 112px; }
+  .notes { gap: 0.15rem; }
+  h2 { font-size: 0.95rem; }
+  p { font-size: 0.78rem; }
+}
