@@ -4,6 +4,7 @@ import widgets/tooltips
 import ./views/toolbar { Toolbar }
 import ./views/board { Board }
 import ./views/close_up { CloseUp }
+import ./views/status { Status }
 import ./views/results { Results }
 
 const layout = [
@@ -42,6 +43,7 @@ view Page() {
 view Easel() {
   <div class="easel">
     <Board/>
+    <Status/>
     <CloseUp/>
   </div>
 }

@@ -4,11 +4,20 @@ import ../rules/offers { Filters, Offer }
 import ../rules/scene { Cell }
 import ../rules/search { Candidate }
 import ../rules/tile { Artist, Terrain }
+import ../rules/survey
 import ./library
 import ./work
 
+// In the first starter, this hole shows off exact fits, near fits and warnings.
+const opening_cell = Cell { column: 7, row: 5 }
+
 // With no cell selected, the whole library is listed.
-pub var selected: Cell? = Cell { column: 8, row: 5 }
+pub var selected: Cell? = if work.scene.is_hole(opening_cell) {
+  opening_cell
+} else {
+  survey.next_hole(work.scene, none)
+}
+
 pub var filters = Filters {}
 
 // How many times each tile's card has been stepped on, by the tile's id.
@@ -54,6 +63,8 @@ pub fn select(cell: Cell?) {
   @steps.clear()
   Window.scroll("results", 0, 0)
 }
+
+pub fn select_next_hole() { select(survey.next_hole(work.scene, @selected)) }
 
 // Which of an offer's ways its card shows.
 pub fn way_number(offer: Offer) -> Int {

@@ -6,6 +6,7 @@ import ../art/starters { Starter }
 import ../rules/look { Look }
 import ../rules/saved { Saved }
 import ../rules/scene { Cell, Scene }
+import ../rules/survey
 import ./library
 
 var history = undo.History<Saved>.new(max_steps: 200)
@@ -19,6 +20,8 @@ live slot = storage.slot(
 
 pub live scene = @slot.value.restore(library.tiles)
 pub live scene_url = Bitmap.of_scene(@scene).url()
+pub live misfits = survey.misfits(@scene)
+pub live dead_holes = survey.dead_holes(library.looks, @scene)
 pub live can_undo = @history.can_undo()
 pub live can_redo = @history.can_redo()
 

@@ -1,9 +1,11 @@
 // The scene, with a button over each cell.
 import extra/zoomable { Zoomable }
-import ../rules/scene { Cell, all_cells }
+import ../rules/scene { Cell, Scene, all_cells }
+import ../rules/search { Candidate }
+import ../rules/survey
 import ../state/finder
 import ../state/work
-import ./pictures { SceneImage, Trial, scene_height, scene_width }
+import ./pictures { AtCell, DeadEnd, Marks, SceneImage, Trial, scene_height, scene_width }
 import ./words
 
 pub view Board() {
@@ -12,7 +14,9 @@ pub view Board() {
       <svg viewBox="0 0 {scene_width} {scene_height}" aria-hidden="true">
         <SceneImage/>
         if finder.selected is some(cell) and finder.previewed is some(way) {
-          <Trial way={way} cell={cell}/>
+          <Preview way={way} cell={cell}/>
+        } else {
+          <Faults scene={work.scene} dead_holes={work.dead_holes}/>
         }
       </svg>
       <div class="cells">
@@ -36,4 +40,21 @@ view CellButton(cell: Cell) {
 
 fn contents(cell: Cell) -> Text {
   if work.scene.at(cell) is some(look) { words.title(look) } else { "hole" }
+}
+
+view Faults(scene: Scene, dead_holes: [Cell]) {
+  for cell in work.misfits key cell.index() {
+    <AtCell cell={cell}><Marks pixels={survey.clashes_at(scene, cell)}/></AtCell>
+  }
+  for hole in dead_holes key hole.index() { <DeadEnd hole={hole}/> }
+}
+
+// The faults of the tile that's in the cell now give way to the candidate's.
+view Preview(way: Candidate, cell: Cell) {
+  elsewhere = work.dead_holes.filter(
+    hole => (hole.column - cell.column).abs() + (hole.row - cell.row).abs() > 1
+  )
+
+  <Faults scene={work.scene.after_putting(cell, none)} dead_holes={elsewhere}/>
+  <Trial way={way} cell={cell}/>
 }

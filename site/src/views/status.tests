@@ -1,0 +1,42 @@
+import test_tabs { BrowserTab, css, open_tab }
+import ../page { cell }
+
+with test_tabs
+
+fn status(tab: BrowserTab) -> Text { tab.texts(css(".progress p")).join("") }
+
+test "taking the best fit for each hole in turn finishes the harbor" {
+  tab = open_tab("/")
+  for name in ["H6", "I6", "J6", "P6", "C8", "K2", "L2", "B3", "H3", "B5", "P5"] {
+    expect tab.is_visible("What fits {name}")
+    tab.click(css(".exact .offer:first-child .pick"))
+    if name != "P5" { tab.click("Next hole") }
+  }
+
+  expect status(tab) == "Finished! Every border matches." and tab.is_disabled("Next hole")
+}
+
+test "a near fit that's placed stays marked, on both sides of its seam" {
+  tab = open_tab("/")
+  expect status(tab) == "11 holes"
+  tab.click(cell("B5"))
+  tab.click("Place Road end by Ines")
+  tab.hover(css("h1"))
+  expect status(tab) == "10 holes · 2 tiles clash"
+  expect tab.count(css(".board .mark")) == 8
+  tab.hover("Place Lane by Ines")
+  expect tab.count(css(".board .mark")) == 0
+}
+
+test "a hole that nothing fits is crossed out until its neighbor is lifted" {
+  tab = open_tab("/")
+  tab.click(cell("I6"))
+  tab.click("Place Lane by Ines")
+  tab.hover("Place Oak by Ines")
+  expect tab.count(css(".board .dead-end")) == 0
+  tab.hover(css("h1"))
+  expect status(tab) == "10 holes · 1 that nothing fits"
+  expect tab.attribute(css(".board g:has(> .dead-end)"), "transform") == "translate(112 80)"
+  tab.click("Lift out")
+  expect status(tab) == "11 holes"
+}
