@@ -1,5 +1,6 @@
 import viewport
 import extra/panes { Pane, Panes }
+import widgets/toasts
 import widgets/tooltips
 import ./views/toolbar { Toolbar }
 import ./views/board { Board }
@@ -36,6 +37,7 @@ view Page() {
         <Results/>
       }
     </main>
+    <toasts.ToastList/>
     <tooltips.Tooltips/>
   </div>
 }

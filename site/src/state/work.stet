@@ -1,6 +1,8 @@
 // The scene that's being worked on. Each change is saved at once, and can be undone.
 import storage
 import extra/undo
+import widgets/toasts
+import ../rules/fill
 import ../art/bitmap { Bitmap }
 import ../art/starters { Starter }
 import ../rules/look { Look }
@@ -42,4 +44,17 @@ pub fn step_back() {
 pub fn step_forward() {
   var version = copy @slot.value
   if @history.redo(edit version) { @slot.set(version) }
+}
+
+pub fn fill_holes() {
+  before = @scene.holes().size
+  filled = fill.fill(library.looks, @scene, Random.below(1 << 30))
+  change_to(filled)
+  left = filled.holes().size
+  done = "Filled {(before - left).with_noun("hole", "holes")}"
+  if left == 0 {
+    toasts.show("{done} with exact fits.", kind: :success)
+  } else {
+    toasts.show("{done}, and found no exact fit for {left}.", kind: :warning)
+  }
 }

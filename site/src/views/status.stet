@@ -22,5 +22,14 @@ pub view Status() {
     <button type="button" class="small" disabled={holes == 0} on.click={finder.select_next_hole()}>
       "Next hole"
     </button>
+    <button
+      type="button"
+      class="small"
+      data-tip="Fill the holes with exact fits from the whole library"
+      disabled={holes == 0}
+      on.click={work.fill_holes()}
+    >
+      "Fill all"
+    </button>
   </div>
 }

@@ -40,3 +40,18 @@ test "a hole that nothing fits is crossed out until its neighbor is lifted" {
   tab.click("Lift out")
   expect status(tab) == "11 holes"
 }
+
+test "filling the holes is one step, and says what it couldn't do" {
+  tab = open_tab("/")
+  tab.click("Fill all")
+  expect tab.is_visible("Filled 11 holes with exact fits.")
+  expect status(tab) == "Finished! Every border matches."
+  tab.click("Undo")
+  expect status(tab) == "11 holes"
+
+  tab.click(cell("I6"))
+  tab.click("Place Lane by Ines")
+  tab.click("Fill all")
+  expect tab.is_visible("Filled 9 holes, and found no exact fit for 1.")
+  expect status(tab) == "1 hole · 1 that nothing fits"
+}

@@ -1,0 +1,22 @@
+import ../art/collective
+import ../art/starters { Starter }
+import ./look { looks_of }
+import ./samples { dotted, middle, scene_with }
+import ./survey
+
+test "each starter can be finished without a clash" {
+  set_time_limit(120s)
+  library = collective.draw_library().flat_map(looks_of)
+  for starter in Starter.all {
+    scene = starter.lay(library)
+    for seed in 0..3 {
+      filled = fill(library, scene, seed)
+      expect filled.holes().is_empty() and survey.misfits(filled).is_empty()
+    }
+  }
+}
+
+test "a hole that nothing fits stays a hole, and doesn't stop the rest" {
+  scene = scene_with([(4, 4, dotted([(15, 2)]))])
+  expect fill(looks_of(dotted([])), scene, 0).holes() == [middle]
+}

@@ -1,0 +1,77 @@
+// Proposes a look for every hole at once. Each hole starts with all the sets of borders that fit
+// it. The hole with the fewest is settled, its neighbors drop whatever no longer joins it, and so
+// on. Nothing here is trusted, since fill.stet checks each proposal.
+import random { Rng }
+import ./fit { is_exact }
+import ./look { Look }
+import ./picture { Edge, Side, edge_of, opposite }
+import ./scene { Cell, Scene, all_cells }
+
+// Looks that have the same four borders. Each different border has a number.
+pub type Family { borders: List<Int>, looks: List<Look> }
+
+pub fn families_of(library: [Look]) -> List<Family> {
+  var numbers = Map<Edge, Int>(), families = Map<List<Int>, List<Look>>()
+  for look in library {
+    var borders = List<Int>()
+    for side in Side.all {
+      unused = numbers.size
+      borders.push(numbers.get_or_insert(edge_of(look.picture, side), unused))
+    }
+
+    families.get_or_insert(borders, []).push(look)
+  }
+
+  families.map((borders, looks) => Family { borders, looks })
+}
+
+// For each cell, the places in `families` of those that may still go there.
+type Options = List<List<Int>>
+
+// A hole that runs out of options is left out.
+pub fn propose(families: [Family], scene: Scene, edit rng: Rng) -> List<(Cell, Look)> {
+  var options: Options = all_cells.map(cell => first_options(families, scene, cell))
+  var unsettled = scene.holes(), proposals = List<(Cell, Look)>()
+  for hole in unsettled { narrow_from(hole, families, edit options) }
+  rng.shuffle(edit unsettled)
+  while unsettled.min_by(cell => options[cell.index()].size) is some(next) {
+    hole = copy next
+    unsettled.retain(other => other != hole)
+    weights = options[hole.index()].map(place => F64(families[place].looks.size))
+    drawn = rng.weighted(weights) else continue
+    chosen = options[hole.index()][drawn]
+    options[hole.index()] = [chosen]
+    narrow_from(hole, families, edit options)
+    proposals.push((hole, plain_look(families[chosen], edit rng)))
+  }
+
+  proposals
+}
+
+fn first_options(families: [Family], scene: Scene, cell: Cell) -> List<Int> {
+  if not scene.is_hole(cell) { return [] }
+  places = List.filled_by(families.size, place => Int(place))
+  places.filter(place => is_exact(scene, cell, families[place].looks[0].picture))
+}
+
+fn narrow_from(start: Cell, families: [Family], edit options: Options) {
+  var changed: List<Cell> = [start]
+  while changed.pop() is some(cell) {
+    // A hole that will stay empty asks nothing of its neighbors.
+    if options[cell.index()].is_empty() { continue }
+    for side in Side.all {
+      neighbor = cell.beside(side) else continue
+      shown = Set.of(options[cell.index()].map(place => families[place].borders[Int(side)]))
+      edit remaining = options[neighbor.index()]
+      before = remaining.size
+      remaining.retain(place => shown.has(families[place].borders[Int(opposite(side))]))
+      if remaining.size < before { changed.push(neighbor) }
+    }
+  }
+}
+
+// Of a few looks, this takes the one with the fewest colors, or every field would have a windmill.
+fn plain_look(family: Family, edit rng: Rng) -> Look {
+  few = rng.sample(family.looks, 5)
+  few.min_by(look => Set.of(look.picture[..]).size) else panic("a family has a look")
+}
