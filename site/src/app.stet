@@ -1,5 +1,6 @@
 import viewport
 import extra/panes { Pane, Panes }
+import widgets/dialog
 import widgets/toasts
 import widgets/tooltips
 import ./views/toolbar { Toolbar }
@@ -38,6 +39,7 @@ view Page() {
       }
     </main>
     <toasts.ToastList/>
+    <dialog.ConfirmDialog/>
     <tooltips.Tooltips/>
   </div>
 }

@@ -1,6 +1,7 @@
 // The scene that's being worked on. Each change is saved at once, and can be undone.
 import storage
 import extra/undo
+import widgets/dialog
 import widgets/toasts
 import ../rules/fill
 import ../art/bitmap { Bitmap }
@@ -57,4 +58,26 @@ pub fn fill_holes() {
   } else {
     toasts.show("{done}, and found no exact fit for {left}.", kind: :warning)
   }
+}
+
+// With no starter, this opens an empty scene. Returns false if the person keeps the one they have.
+pub fn start_over(starter: Starter?) -> Bool {
+  if has_own_work() {
+    detail = "Only one scene is kept. Undo brings yours back, until you close or reload the page."
+    if not await dialog.confirm("Replace your scene?", detail: detail, accept: "Replace") {
+      return false
+    }
+  }
+
+  change_to(starter?.lay(library.looks) else Scene())
+  true
+}
+
+fn has_own_work() -> Bool {
+  @scene != Scene() and Starter.all.all(starter => starter.lay(library.looks) != @scene)
+}
+
+pub fn download(scale: Int) {
+  png = Bitmap.of_scene(@scene).enlarged(scale).png()
+  Files.download(Files.from_bytes("scene-{scale}x.png", "image/png", png))
 }

@@ -1,4 +1,7 @@
 import icons { Icon }
+import widgets/menus
+import ../art/starters { Starter }
+import ../state/finder
 import ../state/work
 
 pub view Toolbar() {
@@ -23,5 +26,32 @@ pub view Toolbar() {
     >
       <Icon name={icons.redo_2}/>
     </button>
+    <SceneMenu/>
   </div>
+}
+
+action open(starter: Starter?) {
+  skip if running
+
+  if await work.start_over(starter) { finder.select(work.scene.holes().first()) }
+}
+
+view SceneMenu() {
+  <menus.Menu>
+    view label() { "Scene" <Icon name={icons.chevron_down}/> }
+    for starter in Starter.all {
+      <menus.MenuItem on.click={open(starter)}>
+        <Icon name={icons.map}/>{starter.label}
+      </menus.MenuItem>
+    }
+    <menus.MenuItem on.click={open(none)}>
+      <Icon name={icons.square_dashed}/>"Empty scene"
+    </menus.MenuItem>
+    <hr/>
+    for scale in [1, 4] {
+      <menus.MenuItem on.click={work.download(scale)}>
+        <Icon name={icons.download}/>"Download PNG at {scale}×"
+      </menus.MenuItem>
+    }
+  </menus.Menu>
 }

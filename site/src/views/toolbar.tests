@@ -1,0 +1,41 @@
+import test_tabs { BrowserTab, css, open_tab, role }
+import ../art/bitmap { color_in }
+import ../page { cell, contents }
+
+with test_tabs
+
+fn choose(tab: BrowserTab, item: Str) {
+  tab.click(role(:button, "Scene"))
+  tab.click(item)
+}
+
+test "in an empty scene, every tile fits" {
+  tab = open_tab("/")
+  choose(tab, "Empty scene")
+  expect tab.is_visible("144 holes") and tab.is_visible("What fits A1")
+  expect tab.texts(css(".shelf h3")) == ["Exact fits 335", "Near fits 0"]
+}
+
+test "a scene that has been worked on is replaced only after asking, and undo brings it back" {
+  tab = open_tab("/")
+  tab.click("Place Stream by Ines")
+  choose(tab, "Winter pass")
+  tab.click("Cancel")
+  expect contents(tab, "H6") == "Stream by Ines"
+  choose(tab, "Winter pass")
+  tab.click("Replace")
+  expect tab.is_visible("13 holes")
+  tab.click("Undo")
+  expect contents(tab, "H6") == "Stream by Ines"
+}
+
+test "a download has the tiles that were placed, without their marks" {
+  tab = open_tab("/")
+  tab.click(cell("B5"))
+  tab.click("Place Grass by Yuki")
+  choose(tab, "Download PNG at 4×")
+  file = tab.downloads()[0]
+  expect file.name == "scene-4x.png"
+  expect color_in(file.body, 4 * 16, 4 * 71) == 0x74b84f
+  expect color_in(file.body, 4 * 120, 4 * 88) is none
+}
