@@ -3,6 +3,7 @@ import extra/panes { Pane, Panes }
 import widgets/dialog
 import widgets/toasts
 import widgets/tooltips
+import ./views/tile_sheet { TileSheet }
 import ./views/toolbar { Toolbar }
 import ./views/board { Board }
 import ./views/close_up { CloseUp }
@@ -39,6 +40,7 @@ view Page() {
       }
     </main>
     <toasts.ToastList/>
+    <TileSheet/>
     <dialog.ConfirmDialog/>
     <tooltips.Tooltips/>
   </div>

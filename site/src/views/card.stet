@@ -6,6 +6,7 @@ import ../rules/search { Candidate }
 import ../state/finder
 import ../state/work
 import ./pictures { InPlace, TileImage, Trial }
+import ./tile_sheet
 import ./words
 
 pub view Card(offer: Offer) {
@@ -22,7 +23,14 @@ pub view Card(offer: Offer) {
     if finder.selected is some(cell) {
       <Fitting way={@way} cell={cell}/>
     } else {
-      <TileImage look={@way.look}/>
+      <button
+        type="button"
+        class="plain pick"
+        aria-label="About {words.title(@way.look)}"
+        on.click={tile_sheet.open(@way.look)}
+      >
+        <TileImage look={@way.look}/>
+      </button>
     }
     <span class="name">{@way.look.tile.name}</span>
     <small class="artist">{@way.look.tile.artist.label}</small>

@@ -5,6 +5,7 @@ import ../rules/search { Candidate }
 import ../state/finder
 import ../state/work
 import ./pictures { InPlace, Trial }
+import ./tile_sheet
 import ./words
 
 pub view CloseUp() {
@@ -29,10 +30,13 @@ view Selection(cell: Cell) {
       <h2>"{cell.name()} is a hole"</h2>
       <p class="muted">"Point at a tile in the library to try it here, and click to place it."</p>
     }
-    if finder.previewed is none and not work.scene.is_hole(cell) {
+    if finder.previewed is none and finder.placed is some(placed) {
       <div class="row">
         <button type="button" class="small" on.click={work.put(cell, none)}>
           <Icon name={icons.eraser}/>"Lift out"
+        </button>
+        <button type="button" class="small" on.click={tile_sheet.open(placed.look)}>
+          "About this tile"
         </button>
       </div>
     }

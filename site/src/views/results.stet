@@ -14,7 +14,7 @@ pub view Results() {
         <hgroup><h2>"What fits {cell.name()}"</h2><p>{what_was_tried(cell)}</p></hgroup>
       } else {
         <hgroup>
-          <h2>"The whole library"</h2><p>"Click a hole in the scene to see what fits it."</p>
+          <h2>"The whole library"</h2><p>"Click a tile to see its looks, and where they fit."</p>
         </hgroup>
       }
       if finder.filters != (Filters {}) {

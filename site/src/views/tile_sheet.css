@@ -1,0 +1,15 @@
+.tile-sheet { width: 34rem; }
+header { display: flex; align-items: start; gap: 1rem; }
+.portrait { flex: none; width: 96px; }
+.about { flex: 1; }
+h2 { margin: 0; }
+h3 { margin: 1rem 0 0.5rem; font-size: 0.9rem; }
+p { margin: 0.2rem 0 0; font-size: 0.8125rem; }
+.looks { display: grid; grid-template-columns: repeat(8, minmax(0, 48px)); gap: 6px; margin: 0; }
+.looks button, .spot { display: block; height: auto; padding: 0; cursor: pointer; }
+.looks [aria-pressed="true"] { border-radius: 3px; box-shadow: 0 0 0 2px var(--foreground); }
+
+/* Its height is fixed, so that choosing a look doesn't move the dialog. */
+.spots { display: flex; align-items: start; gap: 8px; height: 164px; margin: 0; overflow-x: auto; }
+.spot { flex: none; width: 96px; font-size: 0.8125rem; white-space: normal; }
+.spot small { display: block; color: var(--stranded); font-size: 0.72rem; line-height: 1.2; }

@@ -1,0 +1,98 @@
+// All about one tile. It also runs the search backward, from a look to the holes that it fits.
+import icons { Icon }
+import widgets/dialog
+import ../rules/fit { is_exact }
+import ../rules/look { Look, looks_of }
+import ../rules/scene { Cell }
+import ../rules/search
+import ../rules/tile { Tile }
+import ../state/finder
+import ../state/library
+import ../state/work
+import ./pictures { InPlace, TileImage, Trial }
+import ./words
+
+var opened: Look? = none
+
+pub fn open(look: Look) { @opened = look }
+
+pub view TileSheet() {
+  look = @opened else return
+
+  <dialog.Dialog class="tile-sheet" aria-label={words.title(look)} on.close={@opened = none}>
+    <header>
+      <div class="portrait"><TileImage look={look}/></div>
+      <div class="about">
+        <h2>{words.title(look)}</h2>
+        <p class="muted">"{look.tile.terrain.label} · {words.treatment(look)}"</p>
+        <p class="permissions">{permissions(look.tile)}</p>
+      </div>
+      <button type="button" class="ghost icon" aria-label="Close" on.click={@opened = none}>
+        <Icon name={icons.x}/>
+      </button>
+    </header>
+    <AllLooks chosen={look}/>
+    <Holes look={look}/>
+  </dialog.Dialog>
+}
+
+fn permissions(tile: Tile) -> Text {
+  turns = if tile.is_upright {
+    "It's upright, so it's never turned or flipped."
+  } else {
+    "It may be turned and flipped."
+  }
+
+  names = tile.swaps.map(palette => palette.name).join(" or ")
+  swaps = if tile.swaps.is_empty() { "may not be recolored" } else { "may be swapped to {names}" }
+  "{turns} It was drawn in {tile.palette.name} colors, and {swaps}."
+}
+
+view AllLooks(chosen: Look) {
+  looks = looks_of(chosen.tile)
+
+  <h3>{looks.size.with_noun("look", "different looks")}</h3>
+  <div class="looks">
+    for i, look in looks key i {
+      <button
+        type="button"
+        class="plain"
+        aria-label={words.treatment(look)}
+        aria-pressed={look == chosen}
+        on.click={open(look)}
+      >
+        <TileImage look={look}/>
+      </button>
+    }
+  </div>
+}
+
+view Holes(look: Look) {
+  holes = work.scene.holes().filter(
+    hole => work.scene.neighbor_count(hole) > 0 and is_exact(work.scene, hole, look.picture)
+  )
+
+  <h3>"Where this look joins the scene exactly"</h3>
+  <div class="spots">
+    if holes.is_empty() { <p class="muted">"Nowhere yet."</p> }
+    for hole in holes key hole.index() { <Spot look={look} hole={hole}/> }
+  </div>
+}
+
+view Spot(look: Look, hole: Cell) {
+  fn place() {
+    finder.select(hole)
+    finder.place(hole, look)
+    @opened = none
+  }
+
+  way = search.judge(library.looks, work.scene, hole, look)
+
+  <button type="button" class="plain spot" on.click={place()}>
+    <InPlace cell={hole} margin={4}><Trial way={way} cell={hole}/></InPlace>
+    "Place in {hole.name()}"
+    if not way.dead_ends.is_empty() {
+      <small>" Nothing would fit {words.stranded(way, hole)}"</small>
+    }
+  </button>
+}
