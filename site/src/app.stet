@@ -4,6 +4,7 @@ import widgets/dialog
 import widgets/toasts
 import widgets/tooltips
 import ./views/tile_sheet { TileSheet }
+import ./views/keys { Help }
 import ./views/toolbar { Toolbar }
 import ./views/board { Board }
 import ./views/close_up { CloseUp }
@@ -19,7 +20,7 @@ const layout = [
 const least_width_for_panes = 900
 
 view Page() {
-  <div class="app dark">
+  <div class="app dark" on.keydown={keys.press(event)}>
     <header class="top">
       <hgroup>
         <h1>"Tile That Fits Here"</h1>
@@ -41,6 +42,7 @@ view Page() {
     </main>
     <toasts.ToastList/>
     <TileSheet/>
+    <Help/>
     <dialog.ConfirmDialog/>
     <tooltips.Tooltips/>
   </div>

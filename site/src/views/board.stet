@@ -1,5 +1,6 @@
 // The scene, with a button over each cell.
 import extra/zoomable { Zoomable }
+import ../rules/picture { Side }
 import ../rules/scene { Cell, Scene, all_cells }
 import ../rules/search { Candidate }
 import ../rules/survey
@@ -34,8 +35,27 @@ view CellButton(cell: Cell) {
     class.hole={work.scene.is_hole(cell)}
     aria-label="{cell.name()}: {contents(cell)}"
     aria-pressed={finder.selected == cell}
+    tabindex={if (finder.selected else all_cells[0]) == cell { 0 } else { -1 }}
     on.click={finder.select(cell)}
+    on.keydown={follow_arrow(event, finder.selected else cell)}
   ></button>
+}
+
+fn follow_arrow(event: KeyEvent, from: Cell) {
+  side = arrow_side(event.key) else return
+  if event.alt or event.ctrl or event.meta { return }
+  event.prevent_default()
+  next = from.beside(side) else return
+  finder.select(next)
+  Window.focus("cell-{next.index()}")
+}
+
+table arrow_side(key: Str) -> Side? {
+  "ArrowUp"    => :north
+  "ArrowRight" => :east
+  "ArrowDown"  => :south
+  "ArrowLeft"  => :west
+  else         => none
 }
 
 fn contents(cell: Cell) -> Text {

@@ -3,6 +3,7 @@ import widgets/menus
 import ../art/starters { Starter }
 import ../state/finder
 import ../state/work
+import ./keys
 
 pub view Toolbar() {
   <div class="row toolbar">
@@ -25,6 +26,15 @@ pub view Toolbar() {
       on.click={work.step_forward()}
     >
       <Icon name={icons.redo_2}/>
+    </button>
+    <button
+      type="button"
+      class="ghost icon"
+      aria-label="How it works"
+      data-tip="How it works"
+      on.click={keys.show_help()}
+    >
+      <Icon name={icons.info}/>
     </button>
     <SceneMenu/>
   </div>
