@@ -1,5 +1,5 @@
 import test_tabs { css, open_tab }
-import ./page { cards, cell }
+import ./page { cards, cell, contents }
 
 with test_tabs
 
@@ -38,4 +38,16 @@ test "the whole library can be browsed" {
   tab = open_tab("/")
   tab.click("Browse all")
   expect tab.count(css(".offer")) == 335
+}
+
+test "on a phone, the scene stays in view while a tile is picked and lifted by touch" {
+  tab = open_tab("/")
+  tab.resize(375, 667)
+  tab.tap(cell("B5"))
+  tab.tap("Place Lane by Bram")
+  expect contents(tab, "B5") == "Lane by Bram"
+  expect tab.bounding_box(css(".board")).y > 0.0
+  expect not tab.overflows_horizontally(css("html"))
+  tab.tap("Lift out")
+  expect contents(tab, "B5") == "hole"
 }

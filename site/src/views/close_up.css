@@ -3,7 +3,7 @@
 .loupe { flex: none; width: 196px; }
 .notes { display: flex; flex: 1; flex-direction: column; gap: 0.45rem; min-width: 0; overflow-y: auto; }
 .notes .row { --gap: 0.4rem; margin-top: auto; }
-h2 { font-size: 1.15rem; }
+h2 { margin: 0; font-size: 1.15rem; }
 p { margin: 0; font-size: 0.875rem; line-height: 1.35; }
 .good strong { color: var(--exact); }
 .bad strong { color: var(--clash-text); }
@@ -12,12 +12,13 @@ p { margin: 0; font-size: 0.875rem; line-height: 1.35; }
 .legend li { display: flex; align-items: center; gap: 6px; margin: 2px 0 0; }
 .key { width: 12px; height: 12px; font-weight: 700; line-height: 12px; text-align: center; }
 .clash { background: var(--clash); }
-.stranded { background: var(--stranded-fill); color: var(--stranded); }
+.stranded { outline: 2px dashed; outline-offset: -1px; color: var(--stranded); }
 
+/* A phone has room for just the title and the buttons. The cards say the rest. */
 @media (max-width: 899px) {
-  .close-up { gap: 0.6rem; height: 158px; padding: 8px; }
-  .loupe { width: 112px; }
-  .notes { gap: 0.15rem; }
-  h2 { font-size: 0.95rem; }
-  p { font-size: 0.78rem; }
+  .close-up { height: 42px; padding: 0 6px 0 10px; }
+  .loupe, p, .legend { display: none; }
+  .notes { flex-direction: row; align-items: center; justify-content: space-between; }
+  .notes .row { flex: none; margin: 0; }
+  h2 { font-size: 0.85rem; }
 }

@@ -74,7 +74,7 @@ view Welcome() {
 }
 
 view Legend() {
-  <ul class="legend muted wide-only">
+  <ul class="legend muted">
     <li><span class="key clash"></span>"A pixel that disagrees"</li>
     <li><span class="key stranded">"×"</span>"A hole that nothing fits"</li>
   </ul>

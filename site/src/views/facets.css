@@ -1,4 +1,4 @@
-.facets { display: grid; grid-template-columns: auto 1fr; align-items: start; gap: 6px 10px; margin-top: 0.6rem; padding-bottom: 0.7rem; border-bottom: 1px solid var(--border); font-size: 0.75rem; line-height: 24px; }
+.facets { display: grid; grid-template-columns: auto minmax(0, 1fr); align-items: start; gap: 6px 10px; margin-top: 0.6rem; padding-bottom: 0.7rem; border-bottom: 1px solid var(--border); font-size: 0.75rem; line-height: 24px; }
 .choices { display: flex; flex-wrap: wrap; gap: 4px; }
 label { margin: 0; font-size: inherit; font-weight: 400; line-height: 22px; white-space: nowrap; cursor: pointer; }
 .choice { position: relative; display: block; padding: 0 6px; border: 1px solid var(--border); border-radius: 5px; background: var(--card); }
@@ -12,3 +12,7 @@ label { margin: 0; font-size: inherit; font-weight: 400; line-height: 22px; whit
 .allowance { display: flex; align-items: center; gap: 5px; min-height: 24px; margin-right: 8px; }
 .allowance input { margin: 0; }
 .tolerance input { width: 72px; height: 22px; min-height: 0; }
+
+@media (max-width: 899px) {
+  .choices { flex-wrap: nowrap; overflow-x: auto; scrollbar-width: thin; }
+}

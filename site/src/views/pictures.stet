@@ -13,7 +13,17 @@ pub view TileImage(look: Look) {
   <img class="tile" src={Bitmap.of_picture(look.picture).url()} alt=""/>
 }
 
+// The board draws this once, and the other SVGs refer to its image and its stripes by id.
 pub view SceneImage() {
+  <pattern
+    id="stripes"
+    width="2"
+    height="2"
+    patternUnits="userSpaceOnUse"
+    patternTransform="rotate(45)"
+  >
+    <rect class="stripe" width="1" height="2"/>
+  </pattern>
   <image id="scene-image" href={work.scene_url} width={scene_width} height={scene_height}/>
 }
 
@@ -54,8 +64,9 @@ pub view Marks(pixels: [Pixel]) {
 
 pub view DeadEnd(hole: Cell) {
   <AtCell cell={hole}>
-    <rect class="dead-end" width={tile_size} height={tile_size}/>
-    <path class="cross" d="M5 5l6 6m0-6l-6 6"/>
+    <rect class="dead-end" fill="url(#stripes)" width={tile_size} height={tile_size}/>
+    <rect class="plate" x="2" y="2" width="12" height="12"/>
+    <path class="cross" d="M5.5 5.5l5 5m0-5l-5 5"/>
   </AtCell>
 }
 

@@ -7,3 +7,8 @@ h3 { margin: 0.9rem 0 0.5rem; font-size: 0.9rem; }
 .exact .badge { color: var(--exact); }
 .near .badge { color: var(--clash-text); }
 ul { display: grid; grid-template-columns: repeat(auto-fill, minmax(98px, 1fr)); gap: 6px; margin: 0; padding: 0; list-style: none; }
+
+@media (max-width: 899px) {
+  #results { padding: 0.5rem; scrollbar-gutter: auto; }
+  ul { grid-template-columns: repeat(auto-fill, minmax(86px, 1fr)); }
+}
