@@ -20,8 +20,8 @@ pub var selected: Cell? = if work.scene.is_hole(opening_cell) {
 
 pub var filters = Filters {}
 
-// How many times each tile's card has been stepped on, by the tile's id.
-var steps = Map<Int, Int>()
+// The way that each card has been stepped to, by its tile's id.
+var chosen_ways = Map<Int, Int>()
 
 // The id of the tile whose card has the pointer or the focus.
 var pointed_at: Int? = none
@@ -60,26 +60,29 @@ pub fn place(cell: Cell, look: Look) {
 pub fn select(cell: Cell?) {
   @selected = cell
   @pointed_at = none
-  @steps.clear()
+  @chosen_ways.clear()
   Window.scroll("results", 0, 0)
 }
 
 pub fn select_next_hole() { select(survey.next_hole(work.scene, @selected)) }
 
-// Which of an offer's ways its card shows.
+// Which of an offer's ways its card shows. At first that's the one that's placed, or else the best.
 pub fn way_number(offer: Offer) -> Int {
-  (@steps.get(offer.tile_id) else 0).floor_mod(offer.ways.size)
+  if @chosen_ways.get(offer.tile_id) is some(number) { return number.floor_mod(offer.ways.size) }
+  cell = @selected else return 0
+  offer.ways.find_where(way => work.scene.at(cell) == way.look) else 0
 }
 
-pub fn step(tile_id: Int, change: Int) {
-  @steps.get_or_insert(tile_id, 0) += change
-  @pointed_at = tile_id
+pub fn step(offer: Offer, change: Int) {
+  number = way_number(offer) + change
+  @chosen_ways[offer.tile_id] = number
+  @pointed_at = offer.tile_id
 }
 
-// A card's ways may change with the filters, so each goes back to its best one.
+// A card's ways may change with the filters, so each starts over.
 pub fn set_filters(next: Filters) {
   @filters = next
-  @steps.clear()
+  @chosen_ways.clear()
 }
 
 pub fn toggle_artist(artist: Artist) { toggle(edit @filters.artists, artist) }

@@ -32,8 +32,6 @@ test "the turn and palette that a card shows are placed, and last through a relo
   tab.click("Place Lane by Priya")
   tab.reload()
   tab.click(cell("B5"))
-  expect not tab.is_visible("Placed")
-  tab.click("Next look of Lane by Priya")
   expect tab.texts(css(".offer:has(.placed) .treatment")) == ["Turned halfway, summer swap"]
 }
 

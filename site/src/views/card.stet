@@ -72,7 +72,7 @@ view Stepper(offer: Offer, number: Int) {
       type="button"
       class="ghost icon small"
       aria-label="Previous look of {title}"
-      on.click={finder.step(offer.tile_id, -1)}
+      on.click={finder.step(offer, -1)}
     >
       <Icon name={icons.chevron_left}/>
     </button>
@@ -81,7 +81,7 @@ view Stepper(offer: Offer, number: Int) {
       type="button"
       class="ghost icon small"
       aria-label="Next look of {title}"
-      on.click={finder.step(offer.tile_id, 1)}
+      on.click={finder.step(offer, 1)}
     >
       <Icon name={icons.chevron_right}/>
     </button>

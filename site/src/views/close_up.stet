@@ -30,7 +30,7 @@ view Selection(cell: Cell) {
       <h2>"{cell.name()} is a hole"</h2>
       <p class="muted">"Point at a tile in the library to try it here, and click to place it."</p>
     }
-    if finder.previewed is none and finder.placed is some(placed) {
+    if finder.placed is some(placed) and @shown == placed {
       <div class="row">
         <button type="button" class="small" on.click={work.put(cell, none)}>
           <Icon name={icons.eraser}/>"Lift out"
