@@ -1,4 +1,4 @@
-import test_tabs { css, open_tab }
+import test_tabs { css, open_tab, wait }
 import ./page { cards, cell, contents }
 
 with test_tabs
@@ -50,4 +50,13 @@ test "on a phone, the scene stays in view while a tile is picked and lifted by t
   expect not tab.overflows_horizontally(css("html"))
   tab.tap("Lift out")
   expect contents(tab, "B5") == "hole"
+}
+
+test "a scene that's zoomed in pans to the next hole" {
+  tab = open_tab("/")
+  tab.click("Zoom in")
+  for _ in 0..3 { tab.click("Next hole") }
+  wait(1s)
+  expect tab.is_visible("What fits P6")
+  expect tab.bounding_box(cell("P6")).overlaps(tab.bounding_box(css(".frame")))
 }

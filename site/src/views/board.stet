@@ -1,7 +1,7 @@
 // The scene, with a button over each cell.
-import extra/zoomable { Zoomable }
+import extra/zoomable { Zoom, Zoomable }
 import ../rules/picture { Side }
-import ../rules/scene { Cell, Scene, all_cells }
+import ../rules/scene { Cell, Scene, all_cells, columns, rows }
 import ../rules/search { Candidate }
 import ../rules/survey
 import ../state/finder
@@ -10,7 +10,15 @@ import ./pictures { AtCell, DeadEnd, Marks, SceneImage, Trial, scene_height, sce
 import ./words
 
 pub view Board() {
-  <Zoomable label="Scene" most={4.0} class="frame">
+  var zoom = Zoom()
+
+  task follow_selection {
+    restart on finder.selected
+
+    if finder.selected is some(cell) { @zoom = showing(cell, @zoom) }
+  }
+
+  <Zoomable label="Scene" zoom={edit @zoom} most={4.0} class="frame">
     <div class="board">
       <svg viewBox="0 0 {scene_width} {scene_height}" aria-hidden="true">
         <SceneImage/>
@@ -25,6 +33,13 @@ pub view Board() {
       </div>
     </div>
   </Zoomable>
+}
+
+// Pans to the cell if its middle is out of view.
+fn showing(cell: Cell, zoom: Zoom) -> Zoom {
+  (x, y) = ((F64(cell.column) + 0.5) / F64(columns), (F64(cell.row) + 0.5) / F64(rows))
+  is_in_view = max((x - zoom.x).abs(), (y - zoom.y).abs()) < 0.5 / zoom.scale
+  if is_in_view { zoom } else { Zoom(zoom.scale, x, y) }
 }
 
 view CellButton(cell: Cell) {
