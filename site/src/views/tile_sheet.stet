@@ -57,6 +57,7 @@ view AllLooks(chosen: Look) {
       <button
         type="button"
         class="plain"
+        class.joins={not holes_joined_by(look).is_empty()}
         aria-label={words.treatment(look)}
         aria-pressed={look == chosen}
         on.click={open(look)}
@@ -67,14 +68,21 @@ view AllLooks(chosen: Look) {
   </div>
 }
 
+// A hole that has no neighbors takes anything, so it isn't worth listing.
+fn holes_joined_by(look: Look) -> List<Cell> {
+  work.scene.holes().filter(hole => {
+    work.scene.neighbor_count(hole) > 0 and is_exact(work.scene, hole, look.picture)
+  })
+}
+
 view Holes(look: Look) {
-  holes = work.scene.holes().filter(
-    hole => work.scene.neighbor_count(hole) > 0 and is_exact(work.scene, hole, look.picture)
-  )
+  holes = holes_joined_by(look)
 
   <h3>"Where this look joins the scene exactly"</h3>
   <div class="spots">
-    if holes.is_empty() { <p class="muted">"Nowhere yet."</p> }
+    if holes.is_empty() {
+      <p class="muted nowhere">"Nowhere yet. A look that joins the scene has a green dot."</p>
+    }
     for hole in holes key hole.index() { <Spot look={look} hole={hole}/> }
   </div>
 }

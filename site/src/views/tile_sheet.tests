@@ -20,7 +20,8 @@ test "a straight lane has two turns in each of its three palettes" {
 
 test "a look lists the holes that it fits, with their warnings, and can be placed in one" {
   tab = sheet_of("Lane by Yuki")
-  expect tab.is_visible("Nowhere yet.")
+  expect tab.is_visible("Nowhere yet. A look that joins the scene has a green dot.")
+  expect tab.name_of(css(".joins")) == "Not turned, summer swap"
   tab.click(css(".looks [aria-label='Not turned, summer swap']"))
   expect tab.texts(css(".spot")) == ["Place in B5", "Place in I6 Nothing would fit H6"]
   tab.click("Place in B5")
