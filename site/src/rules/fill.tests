@@ -2,6 +2,7 @@ import ../art/collective
 import ../art/starters { Starter }
 import ./look { looks_of }
 import ./samples { dotted, middle, scene_with }
+import ./scene { all_cells }
 import ./survey
 
 test "each starter can be finished without a clash" {
@@ -19,4 +20,14 @@ test "each starter can be finished without a clash" {
 test "a hole that nothing fits stays a hole, and doesn't stop the rest" {
   scene = scene_with([(4, 4, dotted([(15, 2)]))])
   expect fill(looks_of(dotted([])), scene, 0).holes() == [middle]
+}
+
+test "an empty scene is filled with several terrains" {
+  set_time_limit(120s)
+  library = collective.draw_library().flat_map(looks_of)
+  for seed in 0..5 {
+    filled = fill(library, Scene(), seed)
+    expect filled.holes().is_empty() and survey.misfits(filled).is_empty()
+    expect Set.of(all_cells.map(cell => filled.at(cell)?.tile.terrain)).size >= 5
+  }
 }

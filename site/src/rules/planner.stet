@@ -5,7 +5,7 @@ import random { Rng }
 import ./fit { is_exact }
 import ./look { Look }
 import ./picture { Edge, Side, edge_of, opposite }
-import ./scene { Cell, Scene, all_cells }
+import ./scene { Cell, Scene, all_cells, cell_count }
 
 // Looks that have the same four borders. Each different border has a number.
 pub type Family { borders: List<Int>, looks: List<Look> }
@@ -34,10 +34,9 @@ pub fn propose(families: [Family], scene: Scene, edit rng: Rng) -> List<(Cell, L
   var unsettled = scene.holes(), proposals = List<(Cell, Look)>()
   for hole in unsettled { narrow_from(hole, families, edit options) }
   rng.shuffle(edit unsettled)
-  while unsettled.min_by(cell => options[cell.index()].size) is some(next) {
-    hole = copy next
+  while next_to_settle(unsettled, options, proposals.size) is some(hole) {
     unsettled.retain(other => other != hole)
-    weights = options[hole.index()].map(place => F64(families[place].looks.size))
+    weights = options[hole.index()].map(place => weight(families[place], proposals))
     drawn = rng.weighted(weights) else continue
     chosen = options[hole.index()][drawn]
     options[hole.index()] = [chosen]
@@ -46,6 +45,21 @@ pub fn propose(families: [Family], scene: Scene, edit rng: Rng) -> List<(Cell, L
   }
 
   proposals
+}
+
+// In a scene that's mostly empty, this many holes are settled at random, to sow different terrains.
+const sown_count = 12
+
+fn next_to_settle(unsettled: [Cell], options: Options, settled: Int) -> Cell? {
+  if settled < sown_count and unsettled.size > cell_count / 2 { return unsettled[0] }
+  unsettled.min_by(cell => options[cell.index()].size)
+}
+
+// A terrain gets less likely the more it's used, or one forest would take over the scene.
+fn weight(family: Family, proposals: [(Cell, Look)]) -> F64 {
+  terrain = family.looks[0].tile.terrain
+  used = proposals.count(((_, look)) => look.tile.terrain == terrain)
+  F64(family.looks.size) / F64(4 + used).pow(3.0)
 }
 
 fn first_options(families: [Family], scene: Scene, cell: Cell) -> List<Int> {
@@ -70,8 +84,8 @@ fn narrow_from(start: Cell, families: [Family], edit options: Options) {
   }
 }
 
-// Of a few looks, this takes the one with the fewest colors, or every field would have a windmill.
+// Of two looks, this takes the one with fewer colors, or every field would have a windmill.
 fn plain_look(family: Family, edit rng: Rng) -> Look {
-  few = rng.sample(family.looks, 5)
+  few = rng.sample(family.looks, 2)
   few.min_by(look => Set.of(look.picture[..]).size) else panic("a family has a look")
 }
