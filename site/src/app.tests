@@ -60,3 +60,8 @@ test "a scene that's zoomed in pans to the next hole" {
   expect tab.is_visible("What fits P6")
   expect tab.bounding_box(cell("P6")).overlaps(tab.bounding_box(css(".frame")))
 }
+
+test "random use never breaks the page" {
+  set_time_limit(120s)
+  open_tab("/").run_random_steps(80)
+}

@@ -40,6 +40,13 @@ pub fn offers(candidates: [Candidate], filters: Filters) -> List<Offer> {
     every way in offer.ways { candidates.has(way) and filters.admits(way) }
   }
 
+  // No exact fit is lost, unless a filter hides it.
+  claim every found in candidates {
+    if found.is_exact() and filters.admits(found) {
+      any offer in result { offer.ways.has(found) }
+    }
+  }
+
   var listed = List<Offer>()
   for tile_id, ways in by_tile(candidates, filters) {
     listed.push(Offer { tile_id, ways: best_of(ways) })
@@ -51,6 +58,12 @@ pub fn offers(candidates: [Candidate], filters: Filters) -> List<Offer> {
 fn by_tile(candidates: [Candidate], filters: Filters) -> Map<Int, List<Candidate>> {
   claim every _, ways in result {
     every way in ways { candidates.has(way) and filters.admits(way) }
+  }
+
+  claim every found in candidates {
+    if filters.admits(found) {
+      result.get(found.look.tile.id) is some(ways) and ways.has(found)
+    }
   }
 
   var groups = Map<Int, List<Candidate>>()

@@ -54,3 +54,12 @@ test "a stored scene that can't be read gives way to the first starter" {
   tab.visit("/")
   expect tab.count(css(".cell.hole")) == 11
 }
+
+test "with the browser's storage full, tiles can still be placed and undone" {
+  tab = open_tab("/")
+  tab.set_storage_full(true)
+  tab.click("Place Stream by Ines")
+  expect contents(tab, "H6") == "Stream by Ines"
+  tab.click("Undo")
+  expect contents(tab, "H6") == "hole"
+}
