@@ -1,6 +1,6 @@
 .facets { display: grid; grid-template-columns: auto minmax(0, 1fr); align-items: start; gap: 6px 10px; margin-top: 0.6rem; padding-bottom: 0.7rem; border-bottom: 1px solid var(--border); font-size: 0.75rem; line-height: 24px; }
 .choices { display: flex; flex-wrap: wrap; gap: 4px; }
-label { margin: 0; font-size: inherit; font-weight: 400; line-height: 22px; white-space: nowrap; cursor: pointer; }
+label { flex: none; margin: 0; font-size: inherit; font-weight: 400; line-height: 22px; white-space: nowrap; cursor: pointer; }
 .choice { position: relative; display: block; padding: 0 6px; border: 1px solid var(--border); border-radius: 5px; background: var(--card); }
 .choice input { position: absolute; inset: 0; width: 100%; height: 100%; margin: 0; opacity: 0; cursor: pointer; }
 .choice:hover { border-color: var(--muted-foreground); }
