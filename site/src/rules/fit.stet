@@ -65,11 +65,23 @@ fn add_clashes(edit found: List<Pixel>, scene: Scene, cell: Cell, picture: Pictu
 // This is quicker than `clashes`, since it stops at the first one.
 pub fn is_exact(scene: Scene, cell: Cell, picture: Picture) -> Bool {
   claim result == fits_exactly(scene, cell, picture)
+  claim result == (every side in Side.all { meets(scene, cell, picture, side) })
 
-  Side.all.all(side => {
-    neighbor = scene.neighbor(cell, side) else return true
-    joins(picture, side, neighbor.picture)
-  })
+  for side in Side.all {
+    neighbor = scene.neighbor(cell, side) else continue
+    prove every along in 0..tile_size {
+      agrees_at(picture, side, along, neighbor.picture)
+        or disagrees(scene, cell, picture, border_pixel(side, along))
+    }
+
+    if not joins(picture, side, neighbor.picture) { return false }
+  }
+
+  prove every pixel: Pixel { not disagrees(scene, cell, picture, pixel) } by {
+    one_side_disagrees(scene, cell, picture, pixel)
+  }
+
+  true
 }
 
 fn joins(picture: Picture, side: Side, neighbor: Picture) -> Bool {
