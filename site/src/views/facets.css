@@ -15,4 +15,5 @@ label { flex: none; margin: 0; font-size: inherit; font-weight: 400; line-height
 
 @media (max-width: 899px) {
   .choices { flex-wrap: nowrap; overflow-x: auto; scrollbar-width: thin; }
+  .tolerance input { width: 54px; }
 }
