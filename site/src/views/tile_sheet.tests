@@ -13,6 +13,8 @@ fn sheet_of(title: Str) -> BrowserTab {
 test "a straight lane has two turns in each of its three palettes" {
   tab = sheet_of("Lane by Yuki")
   expect tab.is_visible("6 different looks") and tab.count(css(".looks img")) == 6
+  pictures = List.filled_by(6, at => tab.attribute(css(".looks :nth-child({at + 1}) img"), "src"))
+  expect Set.of(pictures).size == 6
   expect tab.texts(css(".permissions")) == [
     "It may be turned and flipped. It was drawn in winter colors, and may be swapped to summer or spring.",
   ]
