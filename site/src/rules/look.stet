@@ -1,6 +1,6 @@
 // A look is one way that a tile can appear: in one turn and one palette.
 import ./palette { Palette }
-import ./picture { Picture, Pixel, pixel_count }
+import ./picture { Picture, Pixel, pixel_count, tile_size }
 import ./tile { Tile }
 import ./turn { Turn }
 
@@ -18,6 +18,9 @@ pub type Look {
 // Returns none if the tile's artist doesn't permit it.
 pub fn Look.of(tile: Frozen<Tile>, turn: Turn, palette: Palette) -> Look? {
   claim (result is not none) == tile.permits(turn, palette)
+  claim if result is some(look) {
+    look.tile == tile and look.turn == turn and look.palette == palette
+  }
 
   if not tile.permits(turn, palette) { return none }
   Look { tile, turn, palette, picture: Frozen.of(paint(tile, turn, palette)) }
@@ -27,6 +30,12 @@ pub fn Look.is_turned(self) -> Bool { @turn != :unturned }
 pub fn Look.is_recolored(self) -> Bool { @palette != @tile.palette }
 
 fn paint(tile: Tile, turn: Turn, palette: Palette) -> Picture {
+  claim every shown: Pixel {
+    source = turn.source(shown)
+    result[shown.y * tile_size + shown.x]
+      == palette.color(tile.drawing[source.y * tile_size + source.x])
+  }
+
   var picture: Picture = [0; pixel_count]
   for index in 0..pixel_count {
     source = turn.source(Pixel.at(index))
@@ -45,6 +54,9 @@ pub fn looks_of(tile: Frozen<Tile>) -> List<Look> {
   }
 
   claim every palette: Palette { has_every_turn(result, tile, palette) }
+
+  // The tile as it was drawn comes first, so switching off turns and swaps never hides it.
+  claim result.first() is some(look) and look.turn == :unturned and look.palette == tile.palette
 
   var looks = List<Look>()
   add_turns(edit looks, tile, tile.palette)
@@ -78,5 +90,10 @@ pub proof fn upright_pixels_stay_put(look: Look) {
     every index in 0..pixel_count {
       look.picture[index] == look.palette.color(look.tile.drawing[index])
     }
+  }
+
+  prove every index in 0..pixel_count {
+    shown = Pixel { x: index % tile_size, y: index / tile_size }
+    Turn.unturned.source(shown) == shown and shown.y * tile_size + shown.x == index
   }
 }

@@ -11,11 +11,13 @@ pub fn can_fill(library: [Look], scene: Scene, hole: Cell) -> Bool {
 }
 
 // This is what a warning means: with `look` in `cell`, there's a hole on that side, and nothing in
-// the library fits it exactly.
+// the library fits it exactly. The search also calls `beside` and `after_putting`, so each of them
+// has claims of its own.
 pub spec fn strands(library: [Look], scene: Scene, cell: Cell, look: Look, side: Side) -> Bool {
   hole = cell.beside(side) else return false
   after = scene.after_putting(cell, look)
-  scene.is_hole(hole) and not (any filler in library { fits_exactly(after, hole, filler.picture) })
+  scene.at(hole) is none
+    and not (any filler in library { fits_exactly(after, hole, filler.picture) })
 }
 
 // Searching the library again for each candidate would be slow. So for the hole on one side of

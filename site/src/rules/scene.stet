@@ -21,6 +21,8 @@ pub fn Cell.name(self) -> Text { "{Char('A' + u8(@column))}{@row + 1}" }
 
 // Returns none past the scene's edge.
 pub fn Cell.beside(self, side: Side) -> Cell? {
+  claim every other: Cell { (result == other) == lies_beside(self, side, other) }
+
   match side {
     :north => Cell { column: @column, row: try Row.of(@row - 1) }
     :east => Cell { column: try Column.of(@column + 1), row: @row }
@@ -29,15 +31,44 @@ pub fn Cell.beside(self, side: Side) -> Cell? {
   }
 }
 
+// Whether `other` is the next cell from `cell` on that side. North is up, and nothing wraps round.
+pub spec fn lies_beside(cell: Cell, side: Side, other: Cell) -> Bool {
+  (across, down) = (other.column - cell.column, other.row - cell.row)
+  match side {
+    :north => across == 0 and down == -1
+    :east => across == 1 and down == 0
+    :south => across == 0 and down == 1
+    :west => across == -1 and down == 0
+  }
+}
+
 pub type Scene { looks: List<Look?> } where looks.size == cell_count
 
-pub fn Scene.new() -> Scene { Scene { looks: List.filled(cell_count, none) } }
+pub fn Scene.new() -> Scene {
+  claim every cell: Cell { result.at(cell) is none }
+
+  Scene { looks: List.filled(cell_count, none) }
+}
 
 pub fn Scene.at(self, cell: Cell) -> read Look? { @looks[cell.index()] }
 
 pub fn Scene.is_hole(self, cell: Cell) -> Bool { @at(cell) is none }
 
-pub fn Scene.holes(self) -> List<Cell> { all_cells.filter(cell => @is_hole(cell)) }
+pub fn Scene.holes(self) -> List<Cell> {
+  claim every cell: Cell { result.has(cell) == (@at(cell) is none) }
+  claim is_in_reading_order(result)
+
+  prove every at in 0..cell_count { all_cells[at].index() == at }
+  prove is_in_reading_order(all_cells)
+  all_cells.filter(cell => @is_hole(cell))
+}
+
+// No cell comes twice in such a list, so its size is a true count.
+pub spec fn is_in_reading_order(cells: [Cell]) -> Bool {
+  every later in 0..cells.size {
+    every earlier in 0..later { cells[earlier].index() < cells[later].index() }
+  }
+}
 
 pub fn Scene.neighbor(self, cell: Cell, side: Side) -> read Look? { @at(try cell.beside(side)) }
 
@@ -54,6 +85,9 @@ pub fn Scene.put(edit self, cell: Cell, take look: Look?) {
 }
 
 pub fn Scene.after_putting(self, cell: Cell, look: Look?) -> Scene {
+  claim result.at(cell) == look
+  claim every other: Cell { other == cell or result.at(other) == @at(other) }
+
   var after = self
   after.put(cell, look)
   after

@@ -39,5 +39,15 @@ pub data Tile {
 }
 
 pub fn Tile.permits(self, turn: Turn, palette: Palette) -> Bool {
+  claim if @is_upright and turn != :unturned { not result }
+  claim if palette != @palette and not @swaps.has(palette) { not result }
+
+  // Nothing else is refused, or a tile that fits would never be offered.
+  claim if turn == :unturned or not @is_upright {
+    (if palette == @palette { result }) and every swap in @swaps {
+      if palette == swap { result }
+    }
+  }
+
   (turn == :unturned or not @is_upright) and (palette == @palette or @swaps.has(palette))
 }

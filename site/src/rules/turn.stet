@@ -26,3 +26,21 @@ pub fn Turn.source(self, shown: Pixel) -> Pixel {
     :mirrored_right => Pixel { x: last - y, y: last - x }
   }
 }
+
+// Where a pixel of the drawing goes, when the tile makes a quarter turn clockwise.
+spec fn quarter(pixel: Pixel) -> Pixel { Pixel { x: last - pixel.y, y: pixel.x } }
+
+// Where it goes when left and right change places.
+spec fn mirror(pixel: Pixel) -> Pixel { Pixel { x: last - pixel.x, y: pixel.y } }
+
+// Each turn moves the pixels as its label says.
+pub proof fn turns_match_their_labels(drawn: Pixel) {
+  claim Turn.unturned.source(drawn) == drawn
+  claim Turn.right.source(quarter(drawn)) == drawn
+  claim Turn.half.source(quarter(quarter(drawn))) == drawn
+  claim Turn.left.source(quarter(quarter(quarter(drawn)))) == drawn
+  claim Turn.mirrored.source(mirror(drawn)) == drawn
+  claim Turn.flipped.source(quarter(quarter(mirror(drawn)))) == drawn
+  claim Turn.mirrored_left.source(quarter(quarter(quarter(mirror(drawn))))) == drawn
+  claim Turn.mirrored_right.source(quarter(mirror(drawn))) == drawn
+}
