@@ -1,4 +1,5 @@
 // Filtering a search's candidates, and gathering them so that each tile is offered once.
+import ./look { Look }
 import ./search { Candidate, most_clashes }
 import ./tile { Artist, Terrain, Tile }
 
@@ -12,7 +13,25 @@ pub data Filters {
   tolerance: Tolerance = 8,
 }
 
+// What the filters mean, said without the helpers that `admits` uses.
+pub spec fn passes(way: Candidate, filters: Filters) -> Bool {
+  way.clashes.size <= filters.tolerance and is_wanted(way.look, filters)
+}
+
+pub spec fn is_wanted(look: Look, filters: Filters) -> Bool {
+  tile = look.tile
+  if look.turn != :unturned and not filters.allows_turns { return false }
+  if look.palette != tile.palette and not filters.allows_recolors { return false }
+  (filters.artists.size == 0 or any artist in filters.artists { artist == tile.artist })
+    and (filters.terrains.size == 0 or any terrain in filters.terrains { terrain == tile.terrain })
+}
+
 pub fn Filters.admits(self, found: Candidate) -> Bool {
+  claim result == passes(found, self)
+
+  // Until a filter is touched, no exact fit is hidden.
+  claim if self == (Filters {}) and found.clashes.size == 0 { result }
+
   look = found.look
   found.clashes.size <= @tolerance
     and @wants_artist(look.tile.artist)
@@ -32,12 +51,31 @@ fn Filters.wants_terrain(self, terrain: Terrain) -> Bool {
 // The ways that one tile fits, with the best first.
 pub data Offer { key tile_id: Int, ways: List<Candidate> }
 
-pub fn Offer.is_exact(self) -> Bool { @ways.all(way => way.is_exact()) }
+pub fn Offer.is_exact(self) -> Bool {
+  claim result == (every way in @ways { way.clashes.size == 0 })
+
+  @ways.all(way => way.is_exact())
+}
+
+// A way is listed if it passes the filters, unless it's only near and its tile has an exact way
+// that passes them too.
+pub spec fn deserves_listing(way: Candidate, candidates: [Candidate], filters: Filters) -> Bool {
+  passes(way, filters)
+    and (way.clashes.size == 0 or every other in candidates {
+      if other.look.tile.id == way.look.tile.id and passes(other, filters) {
+        other.clashes.size > 0
+      }
+    })
+}
 
 // Returns the tiles that pass the filters, with the best first.
 pub fn offers(candidates: [Candidate], filters: Filters) -> List<Offer> {
-  claim every offer in result {
-    every way in offer.ways { candidates.has(way) and filters.admits(way) }
+  claim every offer in result { is_sound(offer, candidates, filters) }
+
+  claim every found in candidates {
+    if deserves_listing(found, candidates, filters) {
+      any offer in result { offer.ways.has(found) }
+    }
   }
 
   // No exact fit is lost, unless a filter hides it.
@@ -47,17 +85,53 @@ pub fn offers(candidates: [Candidate], filters: Filters) -> List<Offer> {
     }
   }
 
+  // Each tile has one card, and the closest come first.
+  claim result.all_distinct(offer => offer.tile_id)
+  claim every at in 1..result.size {
+    result[at - 1].ways[0].clashes.size <= result[at].ways[0].clashes.size
+  }
+
+  groups = by_tile(candidates, filters)
   var listed = List<Offer>()
-  for tile_id, ways in by_tile(candidates, filters) {
+  for tile_id, ways in groups {
+    invariant every offer in listed {
+      is_sound(offer, candidates, filters) and not _rest.has(offer.tile_id)
+    }
+
+    invariant listed.all_distinct(offer => offer.tile_id)
+    invariant every found in candidates {
+      if deserves_listing(found, candidates, filters) and not _rest.has(found.look.tile.id) {
+        any offer in listed { offer.ways.has(found) }
+      }
+    }
+
     listed.push(Offer { tile_id, ways: best_of(ways) })
   }
 
   listed.sorted_by(offer => rank(offer.ways[0]))
 }
 
+// A card has some ways of one tile, which all deserve to be there, and starts at the closest.
+pub spec fn is_sound(offer: Offer, candidates: [Candidate], filters: Filters) -> Bool {
+  offer.ways.size > 0
+    and (every way in offer.ways {
+      way.look.tile.id == offer.tile_id
+        and candidates.has(way)
+        and deserves_listing(way, candidates, filters)
+        and offer.ways[0].clashes.size <= way.clashes.size
+    })
+    and (if repeats_no_look(candidates) { repeats_no_look(offer.ways) })
+}
+
+pub spec fn repeats_no_look(ways: [Candidate]) -> Bool {
+  ways.all_distinct(way => (way.look.tile.id, way.look.picture))
+}
+
 fn by_tile(candidates: [Candidate], filters: Filters) -> Map<Int, List<Candidate>> {
-  claim every _, ways in result {
-    every way in ways { candidates.has(way) and filters.admits(way) }
+  claim every tile_id, ways in result {
+    ways.size > 0 and every way in ways {
+      candidates.has(way) and filters.admits(way) and way.look.tile.id == tile_id
+    }
   }
 
   claim every found in candidates {
@@ -66,8 +140,22 @@ fn by_tile(candidates: [Candidate], filters: Filters) -> Map<Int, List<Candidate
     }
   }
 
+  claim if repeats_no_look(candidates) {
+    every _, ways in result { repeats_no_look(ways) }
+  }
+
   var groups = Map<Int, List<Candidate>>()
-  for found in candidates {
+  for at, found in candidates {
+    invariant every _, ways in groups {
+      every way in ways { candidates[..at].has(way) }
+    }
+
+    prove if repeats_no_look(candidates) {
+      every way in candidates[..at] {
+        (way.look.tile.id, way.look.picture) != (found.look.tile.id, found.look.picture)
+      }
+    }
+
     if filters.admits(found) { groups.get_or_insert(found.look.tile.id, []).push(found) }
   }
 
@@ -76,10 +164,15 @@ fn by_tile(candidates: [Candidate], filters: Filters) -> Map<Int, List<Candidate
 
 // Once a tile fits exactly, the ways in which it nearly fits are just noise.
 fn best_of(ways: [Candidate]) -> List<Candidate> {
-  claim every way in result { ways.has(way) }
+  spec all_near = every way in ways { way.clashes.size > 0 }
+  claim every way in result { ways.has(way) and (way.clashes.size == 0 or all_near) }
   claim every way in ways {
-    if way.is_exact() { result.has(way) }
+    if way.clashes.size == 0 or all_near { result.has(way) }
   }
+
+  claim if ways.size > 0 { result.size > 0 }
+  claim every way in result { result[0].clashes.size <= way.clashes.size }
+  claim if repeats_no_look(ways) { repeats_no_look(result) }
 
   has_exact = ways.any(way => way.is_exact())
   ways.filter(way => way.is_exact() or not has_exact).sorted_by(rank)
