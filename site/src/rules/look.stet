@@ -45,6 +45,32 @@ fn paint(tile: Tile, turn: Turn, palette: Palette) -> Picture {
   picture
 }
 
+// Returns the looks of a whole library, which is what the page searches.
+pub fn all_looks(tiles: [Frozen<Tile>]) -> List<Look> {
+  claim every look in result { tiles.has(look.tile) }
+  claim if tiles.all_distinct(tile => tile.id) { has_no_twins(result) }
+  claim every tile in tiles {
+    every turn in Turn.all {
+      every palette: Palette {
+        if tile.permits(turn, palette) {
+          any look in result {
+            look.tile == tile and look.picture == paint(tile, turn, palette)
+          }
+        }
+      }
+    }
+  }
+
+  var looks = List<Look>()
+  for tile in tiles { looks.append(looks_of(tile)) }
+  looks
+}
+
+// No tile shows the same picture twice.
+pub spec fn has_no_twins(looks: [Look]) -> Bool {
+  looks.all_distinct(look => (look.tile.id, look.picture))
+}
+
 // Returns each different picture that the tile may show. Of several that are the same, the one
 // that's kept is in the tile's own palette if possible, and then unturned if possible.
 pub fn looks_of(tile: Frozen<Tile>) -> List<Look> {

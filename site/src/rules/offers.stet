@@ -1,6 +1,6 @@
 // Filtering a search's candidates, and gathering them so that each tile is offered once.
 import ./look { Look }
-import ./search { Candidate, most_clashes }
+import ./search { Candidate, most_clashes, repeats_no_look }
 import ./tile { Artist, Terrain, Tile }
 
 pub type Tolerance = Int where 0 <= it <= most_clashes
@@ -121,10 +121,6 @@ pub spec fn is_sound(offer: Offer, candidates: [Candidate], filters: Filters) ->
         and offer.ways[0].clashes.size <= way.clashes.size
     })
     and (if repeats_no_look(candidates) { repeats_no_look(offer.ways) })
-}
-
-pub spec fn repeats_no_look(ways: [Candidate]) -> Bool {
-  ways.all_distinct(way => (way.look.tile.id, way.look.picture))
 }
 
 fn by_tile(candidates: [Candidate], filters: Filters) -> Map<Int, List<Candidate>> {

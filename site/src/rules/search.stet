@@ -1,6 +1,6 @@
 // Narrowing the library to what fits one cell.
 import ./fit { clashes, disagrees, fits_exactly, has_no_repeats }
-import ./look { Look }
+import ./look { Look, has_no_twins }
 import ./outlook { answerable_edges, is_unanswered, strands }
 import ./picture { Pixel, Side, tile_size }
 import ./scene { Cell, Scene }
@@ -23,6 +23,9 @@ pub fn search(library: [Look], scene: Scene, cell: Cell) -> List<Candidate> {
   // Nothing that fits is left out, and nothing is repeated or made up.
   claim result.map(found => found.look)
     == library.filter(look => clashes(scene, cell, look.picture).size <= most_clashes)
+  claim every found in result { library.has(found.look) }
+  claim has_every_fit(result, library, scene, cell)
+  claim if has_no_twins(library) { repeats_no_look(result) }
 
   answerable = Side.all.map(side => answerable_edges(library, scene, cell, side))
   var candidates = List<Candidate>()
@@ -46,7 +49,7 @@ pub fn judge(library: [Look], scene: Scene, cell: Cell, look: Look) -> Candidate
 }
 
 // Everything that a candidate says of itself is so.
-spec fn is_truthful(found: Candidate, library: [Look], scene: Scene, cell: Cell) -> Bool {
+pub spec fn is_truthful(found: Candidate, library: [Look], scene: Scene, cell: Cell) -> Bool {
   picture = found.look.picture
   found.is_exact() == fits_exactly(scene, cell, picture)
     and (every pixel: Pixel {
@@ -56,4 +59,22 @@ spec fn is_truthful(found: Candidate, library: [Look], scene: Scene, cell: Cell)
     and (every side: Side {
       found.dead_ends.has(side) == strands(library, scene, cell, found.look, side)
     })
+}
+
+pub spec fn has_every_fit(
+  candidates: [Candidate],
+  library: [Look],
+  scene: Scene,
+  cell: Cell,
+) -> Bool {
+  every look in library {
+    pixels = clashes(scene, cell, look.picture)
+    if pixels.size <= most_clashes {
+      any found in candidates { found.look == look and found.clashes.size == pixels.size }
+    }
+  }
+}
+
+pub spec fn repeats_no_look(ways: [Candidate]) -> Bool {
+  ways.all_distinct(way => (way.look.tile.id, way.look.picture))
 }

@@ -3,6 +3,7 @@ import ../rules/look { Look }
 import ../rules/offers { Filters, Offer }
 import ../rules/scene { Cell }
 import ../rules/search { Candidate }
+import ../rules/shelves { shelve }
 import ../rules/tile { Artist, Terrain }
 import ../rules/survey
 import ./library
@@ -33,6 +34,7 @@ live candidates = if @selected is some(cell) {
 }
 
 pub live listed = offers.offers(@candidates, @filters)
+pub live shelves = shelve(@listed)
 pub live counts = offers.facet_counts(@candidates, @filters)
 
 // This takes no notice of the filters.

@@ -1,6 +1,6 @@
 // The library is generated when the page opens, and never changes.
 import ../art/collective
-import ../rules/look { looks_of }
+import ../rules/look { all_looks }
 
 pub live tiles = collective.draw_library()
-pub live looks = @tiles.flat_map(looks_of)
+pub live looks = all_looks(@tiles)

@@ -30,22 +30,14 @@ pub view Results() {
     if finder.selected is none {
       <Shelf kind="all" title="Tiles" offers={finder.listed}>"No tile passes these filters."</Shelf>
     } else {
-      <Shelf
-        kind="exact"
-        title="Exact fits"
-        offers={finder.listed.filter(offer => offer.is_exact())}
-      >
+      <Shelf kind="exact" title="Exact fits" offers={finder.shelves.exact}>
         if finder.has_exact_fit {
           "There's an exact fit, but the filters hide it."
         } else {
           "Nothing in the library fits here exactly. Try a near fit, or change a neighbor."
         }
       </Shelf>
-      <Shelf
-        kind="near"
-        title="Near fits"
-        offers={finder.listed.filter(offer => not offer.is_exact())}
-      >
+      <Shelf kind="near" title="Near fits" offers={finder.shelves.near}>
         "No other tile comes close enough."
       </Shelf>
     }
