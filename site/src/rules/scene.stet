@@ -58,8 +58,7 @@ pub fn Scene.holes(self) -> List<Cell> {
   claim every cell: Cell { result.has(cell) == (@at(cell) is none) }
   claim is_in_reading_order(result)
 
-  prove every at in 0..cell_count { all_cells[at].index() == at }
-  prove is_in_reading_order(all_cells)
+  proof all_cells_has_each_once()
   all_cells.filter(cell => @is_hole(cell))
 }
 
@@ -68,6 +67,14 @@ pub spec fn is_in_reading_order(cells: [Cell]) -> Bool {
   every later in 0..cells.size {
     every earlier in 0..later { cells[earlier].index() < cells[later].index() }
   }
+}
+
+pub proof fn all_cells_has_each_once() {
+  claim every cell: Cell { all_cells.has(cell) }
+  claim is_in_reading_order(all_cells)
+
+  prove every at in 0..cell_count { all_cells[at].index() == at }
+  prove every cell: Cell { all_cells[cell.index()] == cell }
 }
 
 pub fn Scene.neighbor(self, cell: Cell, side: Side) -> read Look? { @at(try cell.beside(side)) }

@@ -24,6 +24,7 @@ live slot = storage.slot(
 pub live scene = @slot.value.restore(library.tiles)
 pub live scene_url = Bitmap.of_scene(@scene).url()
 pub live misfits = survey.misfits(@scene)
+pub live is_finished = survey.is_finished(@scene)
 pub live dead_holes = survey.dead_holes(library.looks, @scene)
 pub live can_undo = @history.can_undo()
 pub live can_redo = @history.can_redo()

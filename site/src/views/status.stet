@@ -7,7 +7,7 @@ pub view Status() {
 
   <div class="progress">
     <p role="status">
-      if holes == 0 and work.misfits.is_empty() {
+      if work.is_finished {
         <strong class="done">"Finished! Every border matches."</strong>
       } else {
         <strong>{holes.with_noun("hole", "holes")}</strong>

@@ -1,10 +1,10 @@
 // All about one tile. It also runs the search backward, from a look to the holes that it fits.
 import icons { Icon }
 import widgets/dialog
-import ../rules/fit { is_exact }
 import ../rules/look { Look, looks_of }
 import ../rules/scene { Cell }
 import ../rules/search
+import ../rules/survey { holes_joined_by }
 import ../rules/tile { Tile }
 import ../state/finder
 import ../state/library
@@ -57,7 +57,7 @@ view AllLooks(chosen: Look) {
       <button
         type="button"
         class="plain"
-        class.joins={not holes_joined_by(look).is_empty()}
+        class.joins={not holes_joined_by(work.scene, look).is_empty()}
         aria-label={words.treatment(look)}
         aria-pressed={look == chosen}
         on.click={open(look)}
@@ -68,15 +68,8 @@ view AllLooks(chosen: Look) {
   </div>
 }
 
-// A hole that has no neighbors takes anything, so it isn't worth listing.
-fn holes_joined_by(look: Look) -> List<Cell> {
-  work.scene.holes().filter(hole => {
-    work.scene.neighbor_count(hole) > 0 and is_exact(work.scene, hole, look.picture)
-  })
-}
-
 view Holes(look: Look) {
-  holes = holes_joined_by(look)
+  holes = holes_joined_by(work.scene, look)
 
   <h3>"Where this look joins the scene exactly"</h3>
   <div class="spots">
