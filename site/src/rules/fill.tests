@@ -31,3 +31,16 @@ test "an empty scene is filled with several terrains" {
     expect Set.of(all_cells.map(cell => filled.at(cell)?.tile.terrain)).size >= 5
   }
 }
+
+// These three join so badly that the planner gives up on 64 holes, 56 of which still have a fit.
+test "a hole that the planner gives up on is filled if anything fits it" {
+  tiles = [
+    dotted([(9, 15), (0, 9)], id: 0, is_upright: true),
+    dotted([(0, 5)], id: 1, is_upright: true),
+    dotted([(5, 15), (15, 5), (9, 15)], id: 2, is_upright: true),
+  ]
+  library = tiles.flat_map(looks_of)
+  filled = fill(library, Scene(), 66)
+  expect filled.holes() == survey.dead_holes(library, filled)
+  expect survey.misfits(filled).is_empty()
+}

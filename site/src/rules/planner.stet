@@ -1,6 +1,6 @@
 // Proposes a look for every hole at once. Each hole starts with all the sets of borders that fit
 // it. The hole with the fewest is settled, its neighbors drop whatever no longer joins it, and so
-// on. Nothing here is trusted, since fill.stet checks each proposal.
+// on. It isn't trusted to get that right, since fill.stet checks that each proposal fits.
 import random { Rng }
 import ./fit { is_exact }
 import ./look { Look }
@@ -11,6 +11,10 @@ import ./scene { Cell, Scene, all_cells, cell_count }
 pub type Family { borders: List<Int>, looks: List<Look> }
 
 pub fn families_of(library: [Look]) -> List<Family> {
+  claim every family in result {
+    every look in family.looks { library.has(look) }
+  }
+
   var numbers = Map<Edge, Int>(), families = Map<List<Int>, List<Look>>()
   for look in library {
     var borders = List<Int>()
@@ -30,6 +34,10 @@ type Options = List<List<Int>>
 
 // A hole that runs out of options is left out.
 pub fn propose(families: [Family], scene: Scene, edit rng: Rng) -> List<(Cell, Look)> {
+  claim every proposal in result {
+    any family in families { family.looks.has(proposal.1) }
+  }
+
   var options: Options = all_cells.map(cell => first_options(families, scene, cell))
   var unsettled = scene.holes(), proposals = List<(Cell, Look)>()
   for hole in unsettled { narrow_from(hole, families, edit options) }
@@ -86,6 +94,8 @@ fn narrow_from(start: Cell, families: [Family], edit options: Options) {
 
 // Of two looks, this takes the one with fewer colors, or every field would have a windmill.
 fn plain_look(family: Family, edit rng: Rng) -> Look {
+  claim family.looks.has(result)
+
   few = rng.sample(family.looks, 2)
   few.min_by(look => Set.of(look.picture[..]).size) else panic("a family has a look")
 }
