@@ -15,3 +15,13 @@ test "a stored scene can't turn an upright tile, or name one that isn't there" {
   ]
   expect Saved { placements }.restore([dotted([(2, 0)], is_upright: true)]) == Scene()
 }
+
+test "a scene that was stored by the first version is still read" {
+  text =
+    `{"placements":[{"column":15,"row":8,"tile_id":7,"turn":"mirrored_left","palette":"winter"}]}`
+  tile = dotted([(2, 0)], id: 7, swaps: [:winter])
+  scene = json.decode<Saved>(text).restore([tile])
+  expect scene
+    == Scene().after_putting(Cell { column: 15, row: 8 }, Look.of(tile, :mirrored_left, :winter))
+  expect json.encode(Saved.of(scene)) == text
+}
