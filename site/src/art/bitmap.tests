@@ -1,4 +1,8 @@
+import ../rules/look { looks_of }
 import ../rules/samples { dotted, scene_with }
+import ../rules/scene { Cell }
+import ./collective
+import ./starters { Starter }
 
 // Reads a pixel of a PNG that this module wrote. It's none if the pixel is transparent.
 pub fn color_in(png: [u8], x: Int, y: Int) -> Color? {
@@ -23,4 +27,25 @@ test "a scene's picture has each tile in its cell, and transparent holes" {
   large = bitmap.enlarged(4).png()
   expect color_in(large, 140, 84) == 0xd9443f and color_in(large, 143, 87) == 0xd9443f
   expect color_in(large, 144, 87) == 0x74b84f
+}
+
+test "every pixel of every starter is in its picture" {
+  library = collective.draw_library().flat_map(looks_of)
+  for starter in Starter.all {
+    scene = starter.lay(library)
+    png = Bitmap.of_scene(scene).png()
+    for y in 0..144 {
+      for x in 0..256 {
+        look = scene.at(Cell { column: x / 16, row: y / 16 })
+        expect color_in(png, x, y) == look?.picture[y % 16 * 16 + x % 16]
+      }
+    }
+  }
+}
+
+// `color_in` skips the headers and checksums that a browser insists on. The bytes that are summed
+// here were checked with Python's zlib, so check them again before changing the sum.
+test "a PNG is well formed" {
+  png = Bitmap.of_scene(scene_with([(2, 1, dotted([(3, 5)]))])).png()
+  expect crc.crc32(0, png) == 3312752547
 }

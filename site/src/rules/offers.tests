@@ -1,4 +1,6 @@
 import ./look { looks_of }
+import ./palette { Palette }
+import ./picture { Side }
 import ./samples { dotted, middle, scene_with }
 import ./search { search }
 
@@ -41,4 +43,60 @@ test "a facet's counts follow the other facet, and not its own" {
   counts = facet_counts(found(), Filters { artists: [:bram], terrains: [:road] })
   expect counts.artists == [1, 1, 0, 0, 0, 0]
   expect counts.terrains == [0, 0, 0, 0, 0, 0, 1, 0, 0]
+}
+
+// Few places and few choices, so that tiles often fit, tie and share a facet.
+type Spot = Int where 0 <= it < 8
+type Choice = Int where 0 <= it < 3
+data Sketch { dots: List<Spot>, artist: Choice, terrain: Choice, is_upright: Bool }
+type Sketches = List<Sketch> where it.size <= 8
+
+const spots = [(0, 2), (0, 13), (2, 0), (13, 0), (15, 2), (15, 13), (2, 15), (0, 0)]
+
+fn found_among(sketches: [Sketch]) -> List<Candidate> {
+  var tiles = List<Frozen<Tile>>()
+  for id, sketch in sketches {
+    tiles.push(
+      dotted(
+        sketch.dots.map(spot => spots[spot]),
+        id: id,
+        artist: Artist.all[sketch.artist],
+        terrain: Terrain.all[sketch.terrain],
+        swaps: [:winter],
+        is_upright: sketch.is_upright,
+      )
+    )
+  }
+
+  search(tiles.flat_map(looks_of), scene_with([(4, 4, dotted([(15, 2)]))]), middle)
+}
+
+test "a choice's count is how many cards it would list" (sketches: Sketches, filters: Filters) {
+  candidates = found_among(sketches)
+  counts = facet_counts(candidates, filters)
+  expect counts.artists == Artist.all.map(
+    artist => Int(offers(candidates, Filters { ..filters, artists: [artist] }).size)
+  )
+  expect counts.terrains == Terrain.all.map(
+    terrain => Int(offers(candidates, Filters { ..filters, terrains: [terrain] }).size)
+  )
+}
+
+fn way_of(id: Int, palette: Palette, dead_ends: [Side]) -> Candidate {
+  look =
+    Look.of(dotted([], id: id, swaps: Palette.all), :unturned, palette) else panic("it's permitted")
+  Candidate { look, clashes: [], dead_ends }
+}
+
+test "of fits that are equally close, the safest come first, and then those in their own colors" {
+  ranked = [
+    way_of(0, :summer, []),
+    way_of(1, :winter, []),
+    way_of(2, :summer, [:east]),
+    way_of(3, :summer, [:east, :west]),
+  ]
+  expect offers(ranked.reversed(), Filters {}).map(offer => offer.tile_id) == [0, 1, 2, 3]
+
+  ways = [way_of(0, :summer, []), way_of(0, :winter, []), way_of(0, :autumn, [:east])]
+  expect offers(ways.reversed(), Filters {})[0].ways == ways[..]
 }
