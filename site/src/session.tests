@@ -1,3 +1,4 @@
+// Drives the page beside a plain model of its state, and reads it all back after each step.
 import json
 import random { Rng }
 import test_tabs { BrowserTab, css, open_blank_tab }
@@ -7,7 +8,13 @@ import ./rules/fill { fill }
 import ./rules/look { Look, all_looks }
 import ./rules/saved { Saved }
 import ./rules/scene { Cell, Scene, all_cells }
-import ./screen
+import ./rules/offers { Filters, Offer }
+import ./rules/search { Candidate }
+import ./rules/shelves { shelve }
+import ./rules/survey
+import ./rules/tile { Artist, Terrain }
+import ./page
+import ./screen { Face, name_of, title_of }
 
 with test_tabs
 
@@ -46,4 +53,229 @@ test "a scene with no holes is finished only if every seam matches" {
     screen.expect_scene(tab, library, scene)
     expect (tab.count(css(".done")) == 1) == is_finished
   }
+}
+
+type Step =
+  | pick_hole
+  | pick_cell
+  | next_hole
+  | browse
+  | point
+  | turn_card
+  | place
+  | lift
+  | undo
+  | redo
+  | artist
+  | terrain
+  | turns
+  | swaps
+  | tolerance
+  | reset
+  | reload
+
+data Model {
+  library: List<Look>,
+  scene: Scene,
+  past: List<Scene> = [],
+  future: List<Scene> = [],
+  selected: Cell? = none,
+  filters: Filters = Filters {},
+  turned_to: Map<Int, Int> = Map(),  // By tile id, for each card whose arrows have been used.
+}
+
+fn Model.select(edit self, cell: Cell?) {
+  @selected = cell
+  @turned_to.clear()
+}
+
+fn Model.put(edit self, cell: Cell, look: Look?) {
+  if @scene.at(cell) == look { return }
+  @past.push(@scene)
+  @future.clear()
+  @scene.put(cell, look)
+}
+
+fn Model.candidates(self) -> List<Candidate> {
+  cell = @selected else return @library.map(look => Candidate { look, clashes: [], dead_ends: [] })
+  search.search(@library, @scene, cell)
+}
+
+fn Model.face(self, offer: Offer) -> Face {
+  placed = offer.ways.find_where(way => @selected is some(cell) and @scene.at(cell) == way.look)
+  number = (@turned_to.get(offer.tile_id) else placed else 0).floor_mod(offer.ways.size)
+  Face { way: offer.ways[number], number, way_count: offer.ways.size }
+}
+
+fn toggled<T: Equal + Copy + Owned>(chosen: [T], choice: T) -> List<T> {
+  if chosen.has(choice) { chosen.filter(other => other != choice) } else { chosen + [choice] }
+}
+
+// Takes a step in both. Returns false if it can't be taken just now.
+fn Model.take_step(edit self, tab: BrowserTab, step: Step, edit rng: Rng) -> Bool {
+  listed = offers.offers(@candidates(), @filters)
+  match step {
+    :pick_hole | :pick_cell => {
+      cell =
+        rng.choice(if step == :pick_hole { @scene.holes() } else { all_cells }) else return false
+      tab.click(page.cell(name_of(cell)))
+      @select(cell)
+    }
+    :next_hole => {
+      tab.click("Next hole")
+      @select(survey.next_hole(@scene, @selected))
+    }
+    :browse => {
+      if @selected is none { return false }
+      tab.click("Browse all")
+      @select(none)
+    }
+    :point => {
+      cell = @selected else return false
+      way = @face(rng.choice(listed) else return false).way
+      tab.hover("Place {title_of(way.look)}")
+      screen.expect_preview(tab, @library, @scene, way, cell)
+      screen.expect_close_up(tab, @scene, way, cell)
+    }
+    :turn_card => {
+      offer = rng.choice(listed.filter(each => each.ways.size > 1)) else return false
+      (label, change) = if rng.chance(0.5) { ("Next", 1) } else { ("Previous", -1) }
+      tab.click("{label} look of {title_of(offer.ways[0].look)}")
+      number = @face(offer).number + change
+      @turned_to[offer.tile_id] = number
+      if @selected is some(cell) { screen.expect_close_up(tab, @scene, @face(offer).way, cell) }
+    }
+    :place => {
+      cell = @selected else return false
+      look = @face(rng.choice(listed) else return false).way.look
+      tab.click("Place {title_of(look)}")
+      @put(cell, look)
+    }
+    :lift => {
+      cell = @selected else return false
+      if @scene.is_hole(cell) { return false }
+      tab.click("Lift out")
+      @put(cell, none)
+    }
+    :undo => {
+      earlier = @past.pop() else return false
+      tab.click("Undo")
+      @future.push(replace(edit @scene, earlier))
+    }
+    :redo => {
+      later = @future.pop() else return false
+      tab.click("Redo")
+      @past.push(replace(edit @scene, later))
+    }
+    :artist => {
+      artist = Artist.all[rng.below(Artist.all.size)]
+      tab.click(artist.label)
+      @filters.artists = toggled(@filters.artists, artist)
+    }
+    :terrain => {
+      terrain = (rng.choice(@candidates()) else return false).look.tile.terrain
+      tab.click(terrain.label)
+      @filters.terrains = toggled(@filters.terrains, terrain)
+    }
+    :turns => {
+      tab.click("Turns")
+      @filters.allows_turns = not @filters.allows_turns
+      @turned_to.clear()
+    }
+    :swaps => {
+      tab.click("Palette swaps")
+      @filters.allows_recolors = not @filters.allows_recolors
+      @turned_to.clear()
+    }
+    :tolerance => {
+      if @selected is none { return false }
+      @filters.tolerance = (@filters.tolerance + rng.between(1, 15)) % 16
+      tab.type("Most pixels off", "{@filters.tolerance}")
+      @turned_to.clear()
+    }
+    :reset => {
+      if @filters == (Filters {}) { return false }
+      tab.click("Reset filters")
+      @filters = Filters {}
+      @turned_to.clear()
+    }
+    :reload => {
+      tab.reload()
+      self = opened(@library, @scene)
+    }
+  }
+
+  true
+}
+
+// The page opens at H6, or else at the first hole.
+fn opened(library: [Look], scene: Scene) -> Model {
+  h6 = Cell { column: 7, row: 5 }
+  Model { library, scene, selected: if scene.is_hole(h6) { h6 } else { scene.holes().first() } }
+}
+
+fn Model.expect_shown(self, tab: BrowserTab, edit rng: Rng) {
+  screen.expect_scene(tab, @library, @scene)
+  expect tab.is_disabled("Undo") == @past.is_empty()
+    and tab.is_disabled("Redo") == @future.is_empty()
+
+  candidates = @candidates()
+  listed = offers.offers(candidates, @filters)
+  screen.expect_facets(tab, offers.facet_counts(candidates, @filters), @filters)
+  expect tab.count(css(".cell[aria-pressed=true]")) == Int(@selected is not none)
+  cell = @selected else {
+    screen.expect_shelf(tab, "all", listed.map(offer => @face(offer)), @scene, none)
+    return
+  }
+
+  expect tab.attribute(page.cell(name_of(cell)), "aria-pressed") == "true"
+  placed = @scene.at(cell).map(look => search.judge(@library, @scene, cell, look))
+  screen.expect_close_up(tab, @scene, placed, cell)
+
+  shelves = shelve(listed)
+  screen.expect_shelf(tab, "exact", shelves.exact.map(offer => @face(offer)), @scene, cell)
+  screen.expect_shelf(tab, "near", shelves.near.map(offer => @face(offer)), @scene, cell)
+  if shelves.exact.is_empty() {
+    is_hidden = candidates.any(found => found.is_exact())
+    expect tab.is_visible("There's an exact fit, but the filters hide it.") == is_hidden
+  }
+
+  // Reading every card's picture would be slow.
+  for offer in rng.sample(listed, 2) {
+    way = @face(offer).way
+    screen.expect_trial(tab, "[aria-label='Place {title_of(way.look)}']", way, cell)
+  }
+}
+
+// Each kind of step is taken at least once, and these more often.
+const common_steps: List<Step> = [
+  :pick_hole, :pick_cell, :point, :point, :turn_card, :place, :place, :reset, :undo,
+]
+
+fn play(starter: Starter, seed: Int) {
+  library = all_looks(collective.draw_library())
+  var rng = random.new(seed)
+  var model = opened(library, spoiled(starter, library, edit rng))
+  tab = open_with(model.scene)
+  var untaken = Step.all + common_steps
+  for _ in 0..200 {
+    step = rng.choice(Step.all + common_steps + untaken + untaken) else panic("there are steps")
+    if not model.take_step(tab, step, edit rng) { continue }
+    tab.hover(css("h1"))
+    model.expect_shown(tab, edit rng)
+    if untaken.find(step) is some(at) { untaken.remove(at) }
+    if untaken.is_empty() { break }
+  }
+
+  expect untaken == []
+}
+
+test "a session in the harbor agrees with the model" {
+  set_time_limit(180s)
+  play(:harbor, 1)
+}
+
+test "a session in the winter pass agrees with the model" {
+  set_time_limit(180s)
+  play(:winter_pass, 2)
 }
