@@ -1,5 +1,6 @@
 // Reads back all that the page draws. What it should draw comes from the proved rules, and the
 // words and coordinates are written out again here, so that nothing is shared with the views.
+import codec
 import test_tabs { BrowserTab, css }
 import ./art/bitmap { Bitmap }
 import ./page { png_of }
@@ -173,4 +174,31 @@ pub fn expect_facets(tab: BrowserTab, counts: FacetCounts, filters: Filters) {
   )
   expect tab.is_checked("Turns") == filters.allows_turns
   expect tab.is_checked("Palette swaps") == filters.allows_recolors
+}
+
+// The sheet of one look, with the backward search.
+pub fn expect_sheet(tab: BrowserTab, library: [Look], scene: Scene, chosen: Look) {
+  looks = library.filter(look => look.tile == chosen.tile)
+  expect_only(tab, ".looks button", looks.map(look => {
+    dot = if survey.holes_joined_by(scene, look).is_empty() { ":not(.joins)" } else { ".joins" }
+    picture =
+      "img[src='data:image/png;base64,{codec.base64(Bitmap.of_picture(look.picture).png())}']"
+    ".looks {dot}[aria-pressed={look == chosen}] > {picture}"
+  }))
+
+  holes = survey.holes_joined_by(scene, chosen)
+  var labels = List<Text>()
+  for at, hole in holes {
+    way = search.judge(library, scene, hole, chosen)
+    warning = if way.dead_ends.is_empty() {
+      ""
+    } else {
+      " Nothing would fit {names_stranded_by(way, hole)}"
+    }
+
+    labels.push("Place in {name_of(hole)}{warning}")
+    expect_trial(tab, ".spot:nth-child({at + 1})", way, hole)
+  }
+
+  expect tab.texts(css(".spot")) == labels
 }

@@ -55,6 +55,45 @@ test "a scene with no holes is finished only if every seam matches" {
   }
 }
 
+test "a tile's sheet shows each of its looks, and every hole that the chosen one joins" {
+  set_time_limit(120s)
+  library = all_looks(collective.draw_library())
+  var rng = random.new(3)
+  scene = spoiled(:harbor, library, edit rng)
+  tab = open_with(scene)
+  tab.click("Browse all")
+  for title in ["Beach by Ines", "Road end by Yuki", "Oak by Bram"] {
+    tab.click("About {title}")
+    for at, look in library.filter(each => title_of(each) == title) {
+      if at > 0 and survey.holes_joined_by(scene, look).is_empty() { continue }
+      tab.click(css(".looks button:nth-child({at + 1})"))
+      screen.expect_sheet(tab, library, scene, look)
+    }
+
+    tab.click("Close")
+  }
+}
+
+test "Fill all keeps what was there, saves what it adds, and counts truly" {
+  set_time_limit(120s)
+  library = all_looks(collective.draw_library())
+  var rng = random.new(4)
+  before = spoiled(:blossom_farm, library, edit rng)
+  tab = open_with(before)
+
+  // It goes by the whole library, whatever the filters say.
+  tab.click("Sea")
+  tab.click("Fill all")
+  after = json.decode<Saved>(tab.stored(:local, "scene") else "").restore(collective.draw_library())
+  screen.expect_scene(tab, library, after)
+  expect all_cells.all(cell => before.is_hole(cell) or after.at(cell) == before.at(cell))
+  expect survey.misfits(after) == survey.misfits(before)
+  expect after.holes() == survey.dead_holes(library, after)
+
+  (filled, left) = (before.holes().size - after.holes().size, after.holes().size)
+  expect tab.is_visible("Filled {filled} holes, and found no exact fit for {left}.")
+}
+
 type Step =
   | pick_hole
   | pick_cell
