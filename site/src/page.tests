@@ -1,6 +1,17 @@
 // Helpers for the page tests.
 import codec
-import test_tabs { BrowserTab, css }
+import json
+import test_tabs { BrowserTab, css, open_blank_tab }
+import ./rules/saved { Saved }
+import ./rules/scene { Scene }
+
+// Opens the page with `scene` as the one that was saved.
+pub fn open_with(scene: Scene) -> BrowserTab {
+  tab = open_blank_tab()
+  tab.store(:local, "scene", json.encode(Saved.of(scene)))
+  tab.visit("/")
+  tab
+}
 
 // The button of a cell such as "H6".
 pub fn cell(name: Str) -> Text { css(".cell[aria-label^='{name}:']") }

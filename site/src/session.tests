@@ -1,7 +1,7 @@
 // Drives the page beside a plain model of its state, and reads it all back after each step.
 import json
 import random { Rng }
-import test_tabs { BrowserTab, css, open_blank_tab }
+import test_tabs { BrowserTab, css }
 import ./art/collective
 import ./art/starters { Starter }
 import ./rules/fill { fill }
@@ -13,17 +13,10 @@ import ./rules/search { Candidate }
 import ./rules/shelves { shelve }
 import ./rules/survey
 import ./rules/tile { Artist, Terrain }
-import ./page
+import ./page { open_with }
 import ./screen { Face, name_of, title_of }
 
 with test_tabs
-
-fn open_with(scene: Scene) -> BrowserTab {
-  tab = open_blank_tab()
-  tab.store(:local, "scene", json.encode(Saved.of(scene)))
-  tab.visit("/")
-  tab
-}
 
 // A starter with more holes, and some tiles that were put down without a look at their neighbors.
 fn spoiled(starter: Starter, library: [Look], edit rng: Rng) -> Scene {

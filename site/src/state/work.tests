@@ -1,5 +1,6 @@
 import test_tabs { css, open_blank_tab, open_tab }
-import ../page { cell, contents }
+import ../page { cell, contents, open_with }
+import ../rules/scene { all_cells }
 
 with test_tabs
 
@@ -62,4 +63,29 @@ test "with the browser's storage full, tiles can still be placed and undone" {
   expect contents(tab, "H6") == "Stream by Ines"
   tab.click("Undo")
   expect contents(tab, "H6") == "hole"
+}
+
+test "a long run of changes is undone in order" {
+  tab = open_tab("/")
+  names = all_cells[..12].map(each => each.name())
+  tiles = names.map(name => contents(tab, name))
+  for name in names {
+    tab.click(cell(name))
+    tab.press("x")
+  }
+
+  for at, name in reverse names {
+    expect contents(tab, name) == "hole"
+    tab.click("Undo")
+    expect contents(tab, name) == tiles[at]
+  }
+
+  expect tab.is_disabled("Undo")
+}
+
+test "Fill all draws on every artist, so a wide road is carried on by Bram" {
+  tab = open_with(Scene())
+  tab.click("Place Lane by Bram")
+  tab.click("Fill all")
+  expect contents(tab, "G6").ends_with("by Bram") and contents(tab, "I6").ends_with("by Bram")
 }

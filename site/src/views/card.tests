@@ -28,3 +28,36 @@ test "a card and the close-up are centered on the selected cell" {
   expect tab.attribute(css("{road_end} .in-place"), "viewBox") == "14 62 20 20"
   expect tab.attribute(css(".loupe .in-place"), "viewBox") == "10 58 28 28"
 }
+
+test "only the look that's in the cell says that it's placed" {
+  tab = open_tab("/")
+  tab.click(cell("I6"))
+  tab.click("Place Road end by Ines")
+  expect tab.texts(css(road_end)) == ["Placed Road end Ines Turned left 1/4"]
+  tab.click("Next look of Road end by Ines")
+  expect tab.count(css(".placed")) == 0
+}
+
+test "an arrow that's pressed by key previews its card, wherever the pointer has gone" {
+  tab = open_tab("/")
+  tab.click(cell("I6"))
+  tab.click("Next look of Road end by Ines")
+  tab.hover(css("h1"))
+  expect tab.texts(css(".notes h2")) == ["I6 is a hole"]
+  tab.press("enter")
+  expect tab.texts(css(".notes h2")) == ["Road end by Ines"]
+}
+
+test "in the whole library, a card shows the look that it's turned to, and opens its sheet there" {
+  tab = open_tab("/")
+  tab.click("Browse all")
+  picture = css("[aria-label='About Road end by Ines'] img")
+  unturned = tab.attribute(picture, "src")
+  tab.click("Next look of Road end by Ines")
+  turned = tab.attribute(picture, "src")
+  expect turned != unturned
+
+  tab.click("About Road end by Ines")
+  expect tab.texts(css(".about .muted")) == ["Road · Turned right"]
+  expect tab.attribute(css(".portrait img"), "src") == turned
+}

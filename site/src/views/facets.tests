@@ -50,3 +50,12 @@ test "a warning goes by the whole library, whatever the filters hide" {
   // J6 can take a pier, though that's a coast tile.
   expect tab.texts(css(".exact .offer")).has("Lane Ines Not turned Nothing would fit H6 1/4")
 }
+
+test "the slider goes from 0 to 15, and says where it is" {
+  tab = at_the_gap_in_the_road()
+  expect tab.texts(css(".tolerance")) == ["Up to 8 px off"]
+  for most in ["0", "15"] {
+    tab.type("Most pixels off", most)
+    expect tab.texts(css(".tolerance")) == ["Up to {most} px off"]
+  }
+}

@@ -28,6 +28,7 @@ test "a look lists the holes that it fits, with their warnings, and can be place
   expect tab.texts(css(".spot")) == ["Place in B5", "Place in I6 Nothing would fit H6"]
   tab.click("Place in B5")
   expect contents(tab, "B5") == "Lane by Yuki" and tab.count(css(".tile-sheet")) == 0
+  expect tab.is_visible("What fits B5")
 }
 
 test "an upright tile has just one look in each palette" {
@@ -35,4 +36,5 @@ test "an upright tile has just one look in each palette" {
   tab.click(cell("D1"))
   tab.click("About this tile")
   expect tab.is_visible("4 different looks")
+  expect tab.has_text(css(".permissions"), "It's upright, so it's never turned or flipped.")
 }
