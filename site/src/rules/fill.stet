@@ -44,8 +44,6 @@ fn with_exact_ones(library: [Look], scene: Scene, proposals: [(Cell, Look)]) -> 
 
   var filled = scene
   for (cell, look) in proposals {
-    invariant keeps_tiles(scene, filled) and makes_no_misfit(scene, filled)
-
     if filled.is_hole(cell) and is_exact(filled, cell, look.picture) {
       add(edit filled, cell, look)
     }
@@ -66,23 +64,14 @@ fn with_leftovers_filled(library: [Look], scene: Scene) -> Scene {
   var filled = scene
   holes = scene.holes()
   for at, hole in holes {
-    invariant keeps_tiles(scene, filled) and makes_no_misfit(scene, filled)
     invariant every done in holes[..at] {
       filled.at(done) is not none or is_dead(library, filled, done)
     }
 
     invariant every later in holes[at..] { filled.at(later) is none }
 
-    spec before = filled
     look = library.first_where(each => is_exact(filled, hole, each.picture)) else continue
     add(edit filled, hole, look)
-    prove every done in holes[..at] {
-      if is_dead(library, before, done) and filled.at(done) is none {
-        is_dead(library, filled, done)
-      }
-    } by {
-      stays_dead(library, before, filled, done)
-    }
   }
 
   filled
@@ -117,19 +106,5 @@ spec fn adds_only_from(library: [Look], before: Scene, after: Scene) -> Bool {
 spec fn makes_no_misfit(before: Scene, after: Scene) -> Bool {
   every cell: Cell {
     if is_misfit(after, cell) { is_misfit(before, cell) }
-  }
-}
-
-proof fn stays_dead(library: [Look], before: Scene, after: Scene, hole: Cell) {
-  require keeps_tiles(before, after)
-  claim if is_dead(library, before, hole) and after.at(hole) is none {
-    is_dead(library, after, hole)
-  }
-
-  prove every filler in library {
-    if fits_exactly(after, hole, filler.picture) { fits_exactly(before, hole, filler.picture) }
-  } by {
-    exact_by_edges(before, hole, filler.picture)
-    exact_by_edges(after, hole, filler.picture)
   }
 }

@@ -33,6 +33,8 @@ pub fn clashes(scene: Scene, cell: Cell, picture: Picture) -> List<Pixel> {
 
   var found = List<Pixel>()
   for side in Side.all { add_clashes(edit found, scene, cell, picture, side) }
+
+  // A pixel disagrees just when it does so on one of the four sides.
   prove every pixel: Pixel { found.has(pixel) == disagrees(scene, cell, picture, pixel) } by {
     one_side_disagrees(scene, cell, picture, pixel)
   }
@@ -69,6 +71,8 @@ pub fn is_exact(scene: Scene, cell: Cell, picture: Picture) -> Bool {
 
   for side in Side.all {
     neighbor = scene.neighbor(cell, side) else continue
+
+    // A mismatch along this side is a pixel that disagrees.
     prove every along in 0..tile_size {
       agrees_at(picture, side, along, neighbor.picture)
         or disagrees(scene, cell, picture, border_pixel(side, along))
@@ -77,6 +81,7 @@ pub fn is_exact(scene: Scene, cell: Cell, picture: Picture) -> Bool {
     if not joins(picture, side, neighbor.picture) { return false }
   }
 
+  // With all four sides matched, there's no other way to disagree.
   prove every pixel: Pixel { not disagrees(scene, cell, picture, pixel) } by {
     one_side_disagrees(scene, cell, picture, pixel)
   }

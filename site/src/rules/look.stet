@@ -92,6 +92,11 @@ pub fn looks_of(tile: Frozen<Tile>) -> List<Look> {
 
 fn add_turns(edit looks: List<Look>, tile: Frozen<Tile>, palette: Palette) {
   claim has_every_turn(looks, tile, palette)
+  claim if (old looks).size > 0 { looks.first() == (old looks).first() }
+  claim if (old looks).is_empty() and palette == tile.palette {
+    looks.first() is some(first) and first.turn == :unturned and first.palette == palette
+  }
+
   claim every other: Palette {
     if has_every_turn(old looks, tile, other) { has_every_turn(looks, tile, other) }
   }

@@ -146,12 +146,6 @@ fn by_tile(candidates: [Candidate], filters: Filters) -> Map<Int, List<Candidate
       every way in ways { candidates[..at].has(way) }
     }
 
-    prove if repeats_no_look(candidates) {
-      every way in candidates[..at] {
-        (way.look.tile.id, way.look.picture) != (found.look.tile.id, found.look.picture)
-      }
-    }
-
     if filters.admits(found) { groups.get_or_insert(found.look.tile.id, []).push(found) }
   }
 

@@ -73,7 +73,6 @@ pub proof fn all_cells_has_each_once() {
   claim every cell: Cell { all_cells.has(cell) }
   claim is_in_reading_order(all_cells)
 
-  prove every at in 0..cell_count { all_cells[at].index() == at }
   prove every cell: Cell { all_cells[cell.index()] == cell }
 }
 

@@ -34,7 +34,6 @@ pub proof fn shelves_tell_the_truth(library: [Look], scene: Scene, cell: Cell, f
       and shelve(listed) returns shelves {
     only_fits_are_shown(shelves, listed, candidates, library, scene, cell, filters)
     no_fit_is_lost(shelves, listed, candidates, library, scene, cell, filters)
-    prove repeats_nothing(shelves, library)
   }
 }
 

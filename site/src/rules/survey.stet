@@ -34,6 +34,9 @@ pub fn is_finished(scene: Scene) -> Bool {
     scene.at(cell) is some(placed) and fits_exactly(scene, cell, placed.picture)
   })
 
+  // If it's unfinished, the first hole or the first misfit is the cell that shows it.
+  prove (if scene.holes().first() is some(hole) { scene.at(hole) is none })
+    and (if misfits(scene).first() is some(misfit) { is_misfit(scene, misfit) })
   scene.holes().is_empty() and misfits(scene).is_empty()
 }
 
