@@ -14,7 +14,7 @@ A pixel art tile library that you search by clicking a hole in a scene. It has 3
 - **Browse all** and click a tile to search backward, for the holes that it fits.
 - **Fill all** tries to finish the scene. The **Scene** menu has three unfinished scenes, an empty one, and PNG downloads. Press `?` for the keys.
 
-One scene is kept in the browser. Undo lasts until a reload, or until another tab changes the scene.
+One scene is kept in the browser. Undo goes back up to 200 steps, and lasts until a reload, or until another tab changes the scene.
 
 ## How the brief was read
 - A border pixel matches if it has the same color as the pixel that it touches. Diagonal cells and the scene's edge ask for nothing.
@@ -23,20 +23,27 @@ One scene is kept in the browser. Undo lasts until a reload, or until another ta
 - A hole can be filled only by an exact fit. Warnings and Fill all go by the whole library, whatever the filters say. A warning looks one hole ahead, and is given even if that hole was already hopeless.
 
 ## What's proved
-These are claims in site/src/rules, and hold for any library and any scene.
-- **Exact means exact.** The search calls a candidate exact just when it matches every touching pixel of every placed neighbor (fit.stet, search.stet).
-- **Near fits list precisely the pixels that disagree,** each once (the same files).
-- **Upright tiles are never turned,** and no tile takes a palette that it doesn't permit. That covers whatever is offered or placed, even from a saved scene that was edited by hand (look.stet).
-- **Turns that look identical appear once** among a tile's looks, and no permitted picture is missing (look.stet). The search repeats none of the looks that it's given.
-- **A candidate warns just when** it would leave a hole beside it that no look in the library fits exactly (outlook.stet, search.stet).
-- **No exact fit is left out** of the list, unless the filters reject it (search.stet, offers.stet). What the filters reject is only tested.
-- **Fill all never changes a placed tile** (fill.stet). That each tile it adds is an exact fit is checked on every call. It may leave a hole that a longer search would have filled.
+These are claims in site/src/rules, and hold for any library, scene and filters. They stop at the values that the rules return, so passing those to the page and drawing them is only tested. They don't say that a call never panics.
+- **Exact means exact.** Every way on a card under "Exact fits" matches every touching pixel of every placed neighbor, and no way under "Near fits" does (fit.stet, shelves.stet).
+- **Near fits list precisely the pixels that disagree,** each once, and no more of them than the slider allows (search.stet, shelves.stet).
+- **The list has just what the filters ask for.** No exact fit that they allow is left out, and a near fit is left out only if its tile is under "Exact fits" (offers.stet, shelves.stet).
+- **Each tile has one card,** and the closest cards come first (offers.stet).
+- **Turns that look identical appear once,** both among a tile's looks and on its card, and no permitted picture is missing from the library (look.stet, shelves.stet).
+- **Upright tiles are never turned,** and no tile takes a palette that it doesn't permit. That covers whatever is offered or placed, even from a saved scene that was edited by hand (look.stet). Each turn moves the pixels as its name says (turn.stet).
+- **A candidate warns just when** it would leave a hole beside it that no look in the library fits exactly (outlook.stet, search.stet). Once it's placed, those are the dead holes beside it, and no hole farther away has changed (survey.stet).
+- **The scene's faults are all found.** The dead holes are just those that nothing fits, and the clashing tiles are just those with a pixel that disagrees, each counted once. A scene is finished just when every cell has a tile that fits exactly. Placing an exact fit never makes a clash (survey.stet).
+- **The backward search** lists just the holes that have a neighbor and that the look fits exactly (survey.stet).
+- **Fill all adds only exact fits from the library,** never changes a placed tile, and leaves no hole that any tile still fits (fill.stet). It may leave a dead hole that other choices would have avoided. The planner isn't proved to propose exact fits, so each proposal is checked on every call, and dropped if it doesn't fit.
+- **A scene is restored as it was saved,** given the same tiles (saved.stet). Writing it as JSON and storing that are only tested.
+
+The proofs about cards and saving suppose that no two tiles share an id, which is tested for this library.
 
 ## What's only tested
-- That each turn moves the pixels as its name says.
-- The facets and their counts, the order of the cards, and that each tile gets one card with no look repeated on it.
-- The generated art, the starter scenes and the PNGs. A checksum guards the drawings, since a saved scene names its tiles by id.
-- All that the page shows and does, such as where the marks are drawn, the counts under the scene, saving, undo, the keys and the phone layout.
+- The facets' counts, the order of equally close fits, and the order in which Next hole goes.
+- That of several looks with one picture, the plainest is kept, so switching off turns or swaps hides no fit that doesn't need them.
+- That Fill all finishes each starter and an empty scene.
+- The generated art, which designs are upright, the starter scenes and the PNGs. A saved scene names its tiles by id, so checksums guard each id's title and permissions, and its colors in every turn and palette.
+- All that the page shows and does. session.tests plays two fixed random sessions beside a model. After each step, it compares the scene's picture, marks and crosses, the counts, the close-up and every card's words with what the rules say, and the pictures of two cards. Saving, undo across tabs, the keys, the phone layout and where a mark lies on the screen are tested by example. The colors that a browser finally paints aren't checked.
 
 ## The code
 In site/src, rules/ has the rules, art/ generates the tiles and scenes, state/ has the vars, and views/ draws them.
