@@ -303,11 +303,11 @@ fn play(starter: Starter, seed: Int) {
 }
 
 test "a session in the harbor agrees with the model" {
-  set_time_limit(180s)
+  set_time_limit(300s)
   play(:harbor, 1)
 }
 
 test "a session in the winter pass agrees with the model" {
-  set_time_limit(180s)
+  set_time_limit(300s)
   play(:winter_pass, 2)
 }

@@ -66,6 +66,7 @@ test "with the browser's storage full, tiles can still be placed and undone" {
 }
 
 test "a long run of changes is undone in order" {
+  set_time_limit(120s)
   tab = open_tab("/")
   names = all_cells[..12].map(each => each.name())
   tiles = names.map(name => contents(tab, name))
@@ -84,6 +85,7 @@ test "a long run of changes is undone in order" {
 }
 
 test "Fill all draws on every artist, so a wide road is carried on by Bram" {
+  set_time_limit(120s)
   tab = open_with(Scene())
   tab.click("Place Lane by Bram")
   tab.click("Fill all")

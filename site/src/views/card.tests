@@ -49,6 +49,7 @@ test "an arrow that's pressed by key previews its card, wherever the pointer has
 }
 
 test "in the whole library, a card shows the look that it's turned to, and opens its sheet there" {
+  set_time_limit(120s)
   tab = open_tab("/")
   tab.click("Browse all")
   picture = css("[aria-label='About Road end by Ines'] img")

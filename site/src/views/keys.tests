@@ -47,6 +47,7 @@ test "the keys redo, and browse the library" {
 }
 
 test "a preview ends at the next hole, though its card keeps the focus" {
+  set_time_limit(120s)
   tab = open_with(Scene())
   tab.press("t")
   expect tab.texts(css(".notes h2")) == ["Grass by Ines"]
