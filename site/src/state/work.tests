@@ -49,6 +49,18 @@ test "undo doesn't erase another tab's work" {
   expect first.is_disabled("Undo")
 }
 
+test "a tab that slept through another's save doesn't erase it" {
+  awake = open_tab("/", browser: "awake")
+  awake.click(cell("B5"))
+  awake.click("Place Lane by Ines")
+
+  slept = open_tab("/")
+  slept.store(:local, "scene", awake.stored(:local, "scene"), is_heard: false)
+  slept.click("Place Stream by Ines")
+  slept.reload()
+  expect contents(slept, "B5") == "Lane by Ines"
+}
+
 test "a stored scene that can't be read gives way to the first starter" {
   tab = open_blank_tab()
   tab.store(:local, "scene", `{"placements": [{"column": 99}]}`)
