@@ -1,4 +1,4 @@
-import test_tabs { css, open_blank_tab, open_tab }
+import test_tabs { BrowserTab, css, open_blank_tab, open_tab, role }
 import ../page { cell, contents, open_with }
 import ../rules/scene { all_cells }
 
@@ -59,6 +59,50 @@ test "a tab that slept through another's save doesn't erase it" {
   slept.click("Place Stream by Ines")
   slept.reload()
   expect contents(slept, "B5") == "Lane by Ines"
+}
+
+type Change = place | place_from_sheet | lift_out | fill_all | new_scene | undo | redo
+
+fn make_change(tab: BrowserTab, change: Change) {
+  match change {
+    :place => tab.click("Place Grass by Yuki")
+    :place_from_sheet => {
+      tab.click("About this tile")
+      tab.click("Place in I6")
+    }
+    :lift_out => tab.click("Lift out")
+    :fill_all => tab.click("Fill all")
+    :new_scene => {
+      tab.click(role(:button, "Scene"))
+      tab.click("Winter pass")
+      tab.click("Replace")
+    }
+    :undo => tab.click("Undo")
+    :redo => tab.click("Redo")
+  }
+}
+
+test "no change is saved over a scene that its tab hasn't shown" {
+  set_time_limit(120s)
+  change = each(Change.all)
+  tab = open_tab("/")
+  tab.click(cell("D1"))
+  for label in ["Place Oak by Ines", "Place Bush by Ines", "Undo"] { tab.click(label) }
+
+  theirs = `{"placements":[{"column":0,"row":0,"tile_id":1,"turn":"unturned","palette":"summer"}]}`
+  tab.store(:local, "scene", theirs, is_heard: false)
+  make_change(tab, change)
+  expect tab.stored(:local, "scene") == theirs
+
+  // The tab catches up, says why nothing was done, and works again.
+  expect tab.is_visible("143 holes") and tab.is_disabled("Undo") and tab.is_disabled("Redo")
+  expect tab.is_visible("Another tab has changed the scene, so that wasn't done.")
+  expect not tab.has_text(css("body"), "Filled")
+  tab.click(cell("P9"))
+  tab.click("Place Oak by Ines")
+  expect tab.is_visible("142 holes")
+  tab.click("Undo")
+  expect tab.stored(:local, "scene") == theirs
 }
 
 test "a stored scene that can't be read gives way to the first starter" {
