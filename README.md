@@ -14,7 +14,7 @@ A pixel art tile library that you search by clicking a hole in a scene. It has 3
 - **Browse all** and click a tile to search backward, for the holes that it fits.
 - **Fill all** tries to finish the scene. The **Scene** menu has three unfinished scenes, an empty one, and PNG downloads. Press `?` for the keys.
 
-One scene is kept in the browser. Undo goes back up to 200 steps, and lasts until a reload, or until another tab changes the scene.
+One scene is kept in the browser. Undo goes back up to 200 steps, and lasts until a reload, or until another tab changes the scene. A tab that slept through such a change catches up at its next edit, which it refuses.
 
 ## How the brief was read
 - A border pixel matches if it has the same color as the pixel that it touches. Diagonal cells and the scene's edge ask for nothing.

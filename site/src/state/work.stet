@@ -30,28 +30,48 @@ pub live can_undo = @history.can_undo()
 pub live can_redo = @history.can_redo()
 
 // Putting none lifts out the cell's tile.
-pub fn put(cell: Cell, look: Look?) { change_to(@scene.after_putting(cell, look)) }
+pub fn put(cell: Cell, look: Look?) { _ = change_to(@scene.after_putting(cell, look)) }
 
-pub fn change_to(next: Scene) {
-  if next == @scene { return }
-  @history.record(@slot.value)
-  @slot.set(Saved.of(next))
+// Returns false if another tab got there first.
+fn change_to(next: Scene) -> Bool {
+  if next == @scene { return true }
+  before = copy @slot.value
+  if not save(Saved.of(next)) { return false }
+  @history.record(before)
+  true
 }
 
 pub fn step_back() {
   var version = copy @slot.value
-  if @history.undo(edit version) { @slot.set(version) }
+  if @history.undo(edit version) { _ = save(version) }
 }
 
 pub fn step_forward() {
   var version = copy @slot.value
-  if @history.redo(edit version) { @slot.set(version) }
+  if @history.redo(edit version) { _ = save(version) }
+}
+
+// A tab that was frozen may have missed another's save. What was chosen for the old scene may not
+// fit the new one, so this then saves nothing, and returns false.
+fn save(next: Saved) -> Bool {
+  shown = copy @slot.value
+  is_saved = @slot.change(stored => {
+    if stored != shown { return false }
+    stored = next
+    true
+  })
+
+  if not is_saved {
+    toasts.show("Another tab has changed the scene, so that wasn't done.", kind: :warning)
+  }
+
+  is_saved
 }
 
 pub fn fill_holes() {
   before = @scene.holes().size
   filled = fill.fill(library.looks, @scene, Random.below(1 << 30))
-  change_to(filled)
+  if not change_to(filled) { return }
   left = filled.holes().size
   done = "Filled {(before - left).with_noun("hole", "holes")}"
   if left == 0 {
@@ -61,7 +81,7 @@ pub fn fill_holes() {
   }
 }
 
-// With no starter, this opens an empty scene. Returns false if the person keeps the one they have.
+// With no starter, this opens an empty scene. Returns false if it wasn't opened.
 pub fn start_over(starter: Starter?) -> Bool {
   if has_own_work() {
     detail = "Only one scene is kept. Undo brings yours back, until you close or reload the page."
@@ -71,7 +91,6 @@ pub fn start_over(starter: Starter?) -> Bool {
   }
 
   change_to(starter?.lay(library.looks) else Scene())
-  true
 }
 
 fn has_own_work() -> Bool {

@@ -110,6 +110,9 @@ test "a stored scene that can't be read gives way to the first starter" {
   tab.store(:local, "scene", `{"placements": [{"column": 99}]}`)
   tab.visit("/")
   expect tab.count(css(".cell.hole")) == 11
+  tab.click("Place Stream by Ines")
+  expect contents(tab, "H6") == "Stream by Ines"
+  expect tab.stored(:local, "scene.unread") == `{"placements": [{"column": 99}]}`
 }
 
 test "with the browser's storage full, tiles can still be placed and undone" {
@@ -119,6 +122,22 @@ test "with the browser's storage full, tiles can still be placed and undone" {
   expect contents(tab, "H6") == "Stream by Ines"
   tab.click("Undo")
   expect contents(tab, "H6") == "hole"
+}
+
+test "changes that couldn't be saved aren't taken for another tab's, and are saved with the next" {
+  tab = open_tab("/")
+  tab.click("Place Stream by Ines")
+  tab.set_storage_full(true)
+  for name in ["D1", "A1"] {
+    tab.click(cell(name))
+    tab.press("x")
+  }
+
+  tab.set_storage_full(false)
+  tab.click("Undo")
+  tab.reload()
+  expect ["H6", "D1", "A1"].map(name => contents(tab, name))
+    == ["Stream by Ines", "hole", "Deep woods by Yuki"]
 }
 
 test "a long run of changes is undone in order" {
