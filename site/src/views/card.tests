@@ -1,6 +1,6 @@
-import test_tabs { css, open_tab }
+import test_tabs { css, open_tab, wait }
 import ../art/bitmap { color_in }
-import ../page { cell, png_of }
+import ../page { cell, contents, png_of }
 
 with test_tabs
 
@@ -20,6 +20,21 @@ test "a card's picture and warning follow its arrows, and start over at the next
   tab.click(cell("B5"))
   tab.click(cell("I6"))
   expect tab.texts(css(road_end)) == ["Road end Ines Turned left 1/4"]
+}
+
+test "clicking on and on at an arrow steps the card, and places nothing" {
+  set_time_limit(120s)
+  tab = open_tab("/")
+  tab.click(cell("I6"))
+  tab.point_at("Next look of Road end by Ines", 12.0, 12.0)
+  for _ in 0..3 {
+    tab.pointer_down()
+    tab.pointer_up()
+    wait(1s)
+  }
+
+  expect contents(tab, "I6") == "hole"
+  expect tab.texts(css("{road_end} .stepper")) == ["4/4"]
 }
 
 test "a card and the close-up are centered on the selected cell" {
