@@ -23,6 +23,11 @@ img, svg { image-rendering: pixelated; }
 .toolbar { --gap: 0.25rem; }
 .easel { display: grid; grid-template-columns: minmax(0, 1fr); padding: 0.5rem; }
 
+/* These are for views/steady.stet, whose children come from other views. */
+.overlaid { display: grid; }
+.overlaid > * { grid-area: 1 / 1; min-width: 0; }
+.room { visibility: hidden; }
+
 @media (max-width: 899px) {
   .top { column-gap: 0; padding-inline: 0.5rem; }
   .top h1 { font-size: 0.875rem; }

@@ -1,6 +1,6 @@
 // Where things lie on the screen, which takes a real browser.
 import random
-import test_tabs { BrowserTab, css, open_tab }
+import test_tabs { BrowserTab, css, open_tab, role }
 import ./page { cell }
 import ./rules/tile { Artist, Terrain }
 
@@ -44,6 +44,20 @@ test "a card's arrows stay put through all of its looks" {
         click_steady(tab, "Next look of {names[at]} by {artists[at]}")
       }
     }
+  }
+}
+
+// Some of its wordings have as many letters as each other, but take a different number of lines.
+test "a card keeps its height through many palettes and warnings" {
+  set_time_limit(180s)
+  tab = open_tab("/")
+  tab.click(role(:button, "Scene"))
+  for target in [Text("Blossom farm"), cell("K5"), "Kofi", "River"] { tab.click(target) }
+  words = ".offer:has([aria-label='Place River fork by Kofi']) > .overlaid"
+  height = tab.bounding_box(css(words)).height
+  for _ in 0..24 {
+    tab.click("Next look of River fork by Kofi")
+    expect tab.bounding_box(css(words)).height == height
   }
 }
 

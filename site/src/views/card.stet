@@ -6,6 +6,7 @@ import ../rules/search { Candidate }
 import ../state/finder
 import ../state/work
 import ./pictures { InPlace, TileImage, Trial }
+import ./steady { Overlaid, Steady }
 import ./tile_sheet
 import ./words
 
@@ -34,8 +35,13 @@ pub view Card(offer: Offer) {
     }
     <span class="name">{@way.look.tile.name}</span>
     <small class="artist">{@way.look.tile.artist.label}</small>
-    <small class="treatment">{words.treatment(@way.look)}</small>
-    if finder.selected is some(cell) { <Cautions way={@way} cell={cell}/> }
+    <Steady>
+      view room() { <EveryWording offer={offer}/> }
+      <small class="treatment">{words.treatment(@way.look)}</small>
+      if finder.selected is some(cell) {
+        <div id="cautions-{offer.tile_id}"><Cautions way={@way} cell={cell}/></div>
+      }
+    </Steady>
     if offer.ways.size > 1 { <Stepper offer={offer} number={@number}/> }
   </li>
 }
@@ -53,15 +59,26 @@ view Fitting(way: Candidate, cell: Cell) {
   </button>
 }
 
+view EveryWording(offer: Offer) {
+  <Overlaid>
+    for i, way in offer.ways key i { <small>{words.treatment(way.look)}</small> }
+  </Overlaid>
+
+  cell = finder.selected else return
+  one_of_each = Map.of(offer.ways, way => ((way.clashes.size, way.dead_ends), way)).values()
+
+  <Overlaid>
+    for i, way in one_of_each key i { <div><Cautions way={way} cell={cell}/></div> }
+  </Overlaid>
+}
+
 view Cautions(way: Candidate, cell: Cell) {
-  <div class="cautions" id="cautions-{way.look.tile.id}">
-    if not way.is_exact() { <small class="off">{words.verdict(way)}</small> }
-    if not way.dead_ends.is_empty() {
-      <small class="strands">
-        <Icon name={icons.triangle_alert}/>" Nothing would fit {words.stranded(way, cell)}"
-      </small>
-    }
-  </div>
+  if not way.is_exact() { <small class="off">{words.verdict(way)}</small> }
+  if not way.dead_ends.is_empty() {
+    <small class="strands">
+      <Icon name={icons.triangle_alert}/>" Nothing would fit {words.stranded(way, cell)}"
+    </small>
+  }
 }
 
 view Stepper(offer: Offer, number: Int) {

@@ -45,7 +45,7 @@ view Selection(cell: Cell) {
 
 view Findings(way: Candidate, cell: Cell) {
   <h2>{words.title(way.look)}</h2>
-  <p class="muted">"{way.look.tile.terrain.label} · {words.treatment(way.look)}"</p>
+  <p class="muted">{words.subtitle(way.look)}</p>
   <p class={if way.is_exact() { "good" } else { "bad" }}>
     <strong>"{words.verdict(way)}. "</strong>
     if work.scene.neighbor_count(cell) == 0 {

@@ -5,6 +5,9 @@ label { flex: none; margin: 0; font-size: inherit; font-weight: 400; line-height
 .choice input { position: absolute; inset: 0; width: 100%; height: 100%; margin: 0; opacity: 0; cursor: pointer; }
 .choice:hover { border-color: var(--muted-foreground); }
 .choice:has(:focus-visible) { outline: 2px solid var(--ring); }
+
+/* Numbers keep their width as they change, so that no row wraps differently. */
+.count { display: inline-block; min-width: 2ch; font-variant-numeric: tabular-nums; }
 .count, .barren { color: var(--muted-foreground); }
 .barren { border-style: dashed; background: none; }
 .choice:has(:checked) { border-color: var(--primary); background: var(--primary); color: var(--primary-foreground); }

@@ -3,6 +3,7 @@ import ../rules/offers { Filters }
 import ../rules/search { most_clashes }
 import ../rules/tile { Artist, Terrain }
 import ../state/finder
+import ./steady { Steady }
 
 pub view Facets() {
   <div class="facets">
@@ -70,7 +71,10 @@ view Allowances() {
         value={finder.filters.tolerance}
         on.input={finder.set_filters(Filters { ..finder.filters, tolerance: value })}
       />
-      "Up to {finder.filters.tolerance} px off"
+      <Steady>
+        view room() { "Up to {most_clashes} px off" }
+        "Up to {finder.filters.tolerance} px off"
+      </Steady>
     </label>
   }
 }

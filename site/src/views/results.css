@@ -1,8 +1,10 @@
 #results { position: relative; height: 100%; padding: 0.75rem 1rem 1rem; overflow-y: auto; outline: none; scrollbar-gutter: stable; }
-header { display: flex; align-items: start; justify-content: space-between; gap: 0.5rem; }
-hgroup { flex: 1; }
-h2 { font-size: 1.15rem; }
-hgroup p, .muted { margin: 0; font-size: 0.8125rem; }
+
+/* The header keeps its height when Reset filters appears, so the filters under it don't move. */
+header { display: flex; flex-wrap: wrap; align-items: center; gap: 0 0.25rem; }
+h2 { flex: 1; overflow: hidden; margin: 0; font-size: 1.15rem; line-height: 1.75rem; text-overflow: ellipsis; white-space: nowrap; }
+header p { order: 1; width: 100%; }
+.muted { margin: 0; font-size: 0.8125rem; }
 h3 { margin: 0.9rem 0 0.5rem; font-size: 0.9rem; }
 .exact .badge { color: var(--exact); }
 .near .badge { color: var(--clash-text); }

@@ -11,11 +11,11 @@ pub view Results() {
   <section id="results" aria-label="Library" tabindex="-1">
     <header>
       if finder.selected is some(cell) {
-        <hgroup><h2>"What fits {cell.name()}"</h2><p>{what_was_tried(cell)}</p></hgroup>
+        <h2>"What fits {cell.name()}"</h2>
+        <p class="muted">{what_was_tried(cell)}</p>
       } else {
-        <hgroup>
-          <h2>"The whole library"</h2><p>"Click a tile to see its looks, and where they fit."</p>
-        </hgroup>
+        <h2>"The whole library"</h2>
+        <p class="muted">"Click a tile to see its looks, and where they fit."</p>
       }
       if finder.filters != (Filters {}) {
         <button type="button" class="small ghost" on.click={finder.set_filters(Filters {})}>

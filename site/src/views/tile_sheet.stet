@@ -10,6 +10,7 @@ import ../state/finder
 import ../state/library
 import ../state/work
 import ./pictures { InPlace, TileImage, Trial }
+import ./steady { Overlaid, Steady }
 import ./words
 
 var opened: Look? = none
@@ -24,7 +25,14 @@ pub view TileSheet() {
       <div class="portrait"><TileImage look={look}/></div>
       <div class="about">
         <h2>{words.title(look)}</h2>
-        <p class="muted">"{look.tile.terrain.label} · {words.treatment(look)}"</p>
+        <Steady>
+          view room() {
+            <Overlaid>
+              for i, other in looks_of(look.tile) key i { <p>{words.subtitle(other)}</p> }
+            </Overlaid>
+          }
+          <p class="muted">{words.subtitle(look)}</p>
+        </Steady>
         <p class="permissions">{permissions(look.tile)}</p>
       </div>
       <button type="button" class="ghost icon" aria-label="Close" on.click={@opened = none}>

@@ -11,6 +11,8 @@ pub fn treatment(look: Look) -> Text {
   if look.is_recolored() { "{turn}, {look.palette.name} swap" } else { turn }
 }
 
+pub fn subtitle(look: Look) -> Text { "{look.tile.terrain.label} · {treatment(look)}" }
+
 pub fn verdict(way: Candidate) -> Text {
   if way.is_exact() { "Exact fit" } else { pixels_off(way.clashes.size) }
 }
