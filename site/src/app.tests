@@ -61,6 +61,17 @@ test "a scene that's zoomed in pans to the next hole" {
   expect tab.bounding_box(cell("P6")).overlaps(tab.bounding_box(css(".frame")))
 }
 
+test "the arrow keys don't push a scene that's zoomed in out of its frame" {
+  set_time_limit(120s)
+  tab = open_tab("/")
+  tab.click("Zoom in")
+  tab.click(cell("H6"))
+  for _ in 0..3 { tab.press("down") }
+  wait(1s)
+  (board, frame) = (tab.bounding_box(css(".board")), tab.bounding_box(css(".zoomable-frame")))
+  expect (board.y + board.height).round() == frame.y + frame.height
+}
+
 test "random use never breaks the page" {
   set_time_limit(120s)
   open_tab("/").run_random_steps(80)
