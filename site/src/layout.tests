@@ -1,6 +1,6 @@
 // Where things lie on the screen, which takes a real browser.
 import random
-import test_tabs { BrowserTab, css, open_tab, role }
+import test_tabs { BoundingBox, BrowserTab, css, open_tab, role, wait }
 import ./page { cell }
 import ./rules/tile { Artist, Terrain }
 
@@ -81,4 +81,55 @@ test "the looks on a tile's sheet stay put as they're chosen" {
   tab = open_at("I6")
   for label in ["Place Grass by Ines", "About this tile"] { tab.click(label) }
   for number in [2, 8, 9, 16, 1] { click_steady(tab, css(".looks button:nth-child({number})")) }
+}
+
+// The scene fills its frame, and the middle of the selected cell is in it.
+fn expect_selection_in_view(tab: BrowserTab) {
+  wait(1s)
+  [frame, board, chosen] = [".zoomable-frame", ".board", ".cell[aria-pressed=true]"].map(
+    part => tab.bounding_box(css(part))
+  ) else panic("there are three")
+  for (x, y) in [
+    (frame.x + 1.0, frame.y + 1.0),
+    (frame.x + frame.width - 1.0, frame.y + frame.height - 1.0),
+  ] {
+    expect has_point(board, x, y)
+  }
+
+  expect has_point(frame, chosen.x + chosen.width / 2.0, chosen.y + chosen.height / 2.0)
+}
+
+fn has_point(box: BoundingBox, x: F64, y: F64) -> Bool {
+  box.x <= x <= box.x + box.width and box.y <= y <= box.y + box.height
+}
+
+test "wherever the keys take the selection, a zoomed scene shows it and fills its frame" {
+  set_time_limit(180s)
+  tab = open_tab("/")
+  zooms = each(1, 2)
+  for _ in 0..zooms { tab.click("Zoom in") }
+  tab.focus(cell("H6"))
+  var rng = random.new(zooms)
+  for _ in 0..12 {
+    key = rng.choice(["left", "right", "up", "down", "n"]) else panic("there are keys")
+    for _ in 0..rng.between(1, 5) { tab.press(key) }
+    expect_selection_in_view(tab)
+  }
+}
+
+test "Tab brings back a selected cell that has been panned out of view" {
+  set_time_limit(180s)
+  tab = open_tab("/")
+  for _ in 0..2 { tab.click("Zoom in") }
+  for _ in 0..12 { tab.press_in(css(".zoomable-frame"), "left") }
+  tab.press("tab")
+  expect tab.is_focused(cell("H6"))
+  expect_selection_in_view(tab)
+  tab.click("Zoom out")
+  for key in ["right", "down"] {
+    for _ in 0..12 { tab.press_in(css(".zoomable-frame"), key) }
+  }
+
+  tab.press("tab")
+  expect_selection_in_view(tab)
 }
