@@ -28,19 +28,23 @@ pub view Board() {
           <Faults scene={work.scene} dead_holes={work.dead_holes}/>
         }
       </svg>
-      <div class="cells">
+      <div class="cells" on.keyup={if event.key == "Tab" { @zoom = showing(tab_stop(), @zoom) }}>
         for cell in all_cells key cell.index() { <CellButton cell={cell}/> }
       </div>
     </div>
   </Zoomable>
 }
 
-// Pans to the cell if its middle is out of view.
+// Pans to the cell if its middle is out of view, but never past the scene's edge.
 fn showing(cell: Cell, zoom: Zoom) -> Zoom {
   (x, y) = ((F64(cell.column) + 0.5) / F64(columns), (F64(cell.row) + 0.5) / F64(rows))
-  is_in_view = max((x - zoom.x).abs(), (y - zoom.y).abs()) < 0.5 / zoom.scale
-  if is_in_view { zoom } else { Zoom(zoom.scale, x, y) }
+  reach = 0.5 / zoom.scale
+  if max((x - zoom.x).abs(), (y - zoom.y).abs()) < reach { return zoom }
+  Zoom(zoom.scale, x.clamp(reach, 1.0 - reach), y.clamp(reach, 1.0 - reach))
 }
+
+// The one cell that Tab goes to.
+fn tab_stop() -> Cell { finder.selected else all_cells[0] }
 
 view CellButton(cell: Cell) {
   <button
@@ -50,7 +54,7 @@ view CellButton(cell: Cell) {
     class.hole={work.scene.is_hole(cell)}
     aria-label="{cell.name()}: {contents(cell)}"
     aria-pressed={finder.selected == cell}
-    tabindex={if (finder.selected else all_cells[0]) == cell { 0 } else { -1 }}
+    tabindex={if tab_stop() == cell { 0 } else { -1 }}
     on.click={finder.select(cell)}
     on.keydown={follow_arrow(event, finder.selected else cell)}
   ></button>
