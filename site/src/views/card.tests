@@ -53,6 +53,17 @@ test "only the look that's in the cell says that it's placed" {
   expect tab.count(css(".placed")) == 0
 }
 
+test "a card that was stepped and placed stays on that look when its neighbors are filled" {
+  set_time_limit(120s)
+  tab = open_tab("/")
+  tab.click(cell("I6"))
+  tab.click("Next look of Source by Ines")
+  tab.click("Place Source by Ines")
+  placed = tab.texts(css(".offer:has(.placed) .treatment"))
+  tab.click("Fill all")
+  expect placed.size == 1 and tab.texts(css(".offer:has(.placed) .treatment")) == placed
+}
+
 test "an arrow that's pressed by key previews its card, wherever the pointer has gone" {
   tab = open_tab("/")
   tab.click(cell("I6"))
