@@ -113,7 +113,7 @@ data Model {
   future: List<Scene> = [],
   selected: Cell? = none,
   filters: Filters = Filters {},
-  turned_to: Map<Int, Int> = Map(),  // By tile id, for each card whose arrows have been used.
+  turned_to: Map<Int, Look> = Map(),  // By tile id, for each card whose arrows have been used.
 }
 
 fn Model.select(edit self, cell: Cell?) {
@@ -135,7 +135,8 @@ fn Model.candidates(self) -> List<Candidate> {
 
 fn Model.face(self, offer: Offer) -> Face {
   placed = offer.ways.find_where(way => @selected is some(cell) and @scene.at(cell) == way.look)
-  number = (@turned_to.get(offer.tile_id) else placed else 0).floor_mod(offer.ways.size)
+  chosen = offer.ways.find_where(way => @turned_to.get(offer.tile_id) == way.look)
+  number = chosen else placed else 0
   Face { way: offer.ways[number], number, way_count: offer.ways.size }
 }
 
@@ -173,8 +174,8 @@ fn Model.take_step(edit self, tab: BrowserTab, step: Step, edit rng: Rng) -> Boo
       offer = rng.choice(listed.filter(each => each.ways.size > 1)) else return false
       (label, change) = if rng.chance(0.5) { ("Next", 1) } else { ("Previous", -1) }
       tab.click("{label} look of {title_of(offer.ways[0].look)}")
-      number = @face(offer).number + change
-      @turned_to[offer.tile_id] = number
+      number = (@face(offer).number + change).floor_mod(offer.ways.size)
+      @turned_to[offer.tile_id] = offer.ways[number].look
       if @selected is some(cell) { screen.expect_close_up(tab, @scene, @face(offer).way, cell) }
     }
     :place => {

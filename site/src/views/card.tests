@@ -1,6 +1,6 @@
-import test_tabs { css, open_tab, wait }
+import test_tabs { BrowserTab, css, open_tab, wait }
 import ../art/bitmap { color_in }
-import ../page { cell, contents, png_of }
+import ../page { cards, cell, contents, png_of }
 
 with test_tabs
 
@@ -62,6 +62,29 @@ test "a card that was stepped and placed stays on that look when its neighbors a
   placed = tab.texts(css(".offer:has(.placed) .treatment"))
   tab.click("Fill all")
   expect placed.size == 1 and tab.texts(css(".offer:has(.placed) .treatment")) == placed
+}
+
+// Taking a neighbor away adds ways and reorders them, but every exact one still fits.
+test "whichever look a card is stepped to, it keeps while that look is listed" {
+  set_time_limit(120s)
+  steps = each(1, 2, 3)
+  tab = open_tab("/")
+  tab.click("Place Stream by Ines")
+  for target in [cell("I6"), "Ines", "Priya", "Road", "River"] { tab.click(target) }
+  titles = cards(tab, "exact")
+  for title in titles {
+    for _ in 0..steps { tab.click("Next look of {title}") }
+  }
+
+  chosen = treatments(tab, titles)
+  for label in ["Undo", "Redo"] {
+    tab.click(label)
+    expect treatments(tab, titles) == chosen and chosen.size >= 4
+  }
+}
+
+fn treatments(tab: BrowserTab, titles: [Text]) -> List<Text> {
+  titles.flat_map(title => tab.texts(css(".offer:has([aria-label='Place {title}']) .treatment")))
 }
 
 test "an arrow that's pressed by key previews its card, wherever the pointer has gone" {
