@@ -21,8 +21,8 @@ pub var selected: Cell? = if work.scene.is_hole(opening_cell) {
 
 pub var filters = Filters {}
 
-// The way that each card has been stepped to, by its tile's id.
-var chosen_ways = Map<Int, Int>()
+// The look that each card has been stepped to, by its tile's id.
+var chosen_looks = Map<Int, Look>()
 
 // The id of the tile whose card has the pointer or the focus.
 var pointed_at: Int? = none
@@ -62,29 +62,31 @@ pub fn place(cell: Cell, look: Look) {
 pub fn select(cell: Cell?) {
   @selected = cell
   @pointed_at = none
-  @chosen_ways.clear()
+  @chosen_looks.clear()
   Window.scroll("results", 0, 0)
 }
 
 pub fn select_next_hole() { select(survey.next_hole(work.scene, @selected)) }
 
-// Which of an offer's ways its card shows. At first that's the one that's placed, or else the best.
+// Which of an offer's ways its card shows: the one that was chosen, if it's still listed, or else
+// the one that's placed, or else the best.
 pub fn way_number(offer: Offer) -> Int {
-  if @chosen_ways.get(offer.tile_id) is some(number) { return number.floor_mod(offer.ways.size) }
+  chosen = @chosen_looks.get(offer.tile_id)
+  if offer.ways.find_where(way => chosen == way.look) is some(number) { return number }
   cell = @selected else return 0
   offer.ways.find_where(way => work.scene.at(cell) == way.look) else 0
 }
 
 pub fn step(offer: Offer, change: Int) {
-  number = way_number(offer) + change
-  @chosen_ways[offer.tile_id] = number
+  number = (way_number(offer) + change).floor_mod(offer.ways.size)
+  @chosen_looks[offer.tile_id] = offer.ways[number].look
   @pointed_at = offer.tile_id
 }
 
-// A card's ways may change with the filters, so each starts over.
+// The filters may let a better way through, so each card starts over.
 pub fn set_filters(next: Filters) {
   @filters = next
-  @chosen_ways.clear()
+  @chosen_looks.clear()
 }
 
 pub fn toggle_artist(artist: Artist) { toggle(edit @filters.artists, artist) }
