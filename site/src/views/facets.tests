@@ -31,6 +31,14 @@ test "when the filters hide every exact fit, the page says so, and they can be r
   expect cards(tab, "exact").size == 5 and not tab.is_checked("Sea")
 }
 
+test "when the filters hide every near fit, the page doesn't say that there are none" {
+  tab = at_the_gap_in_the_road()
+  expect cards(tab, "near").size == 93
+  tab.click("Sea")
+  expect tab.texts(css(".near > p"))
+    == ["Other tiles come close enough, but the filters hide them."]
+}
+
 test "turns and palette swaps can each be switched off" {
   tab = at_the_gap_in_the_road()
   tab.click("Palette swaps")
