@@ -39,6 +39,24 @@ test "when the filters hide every near fit, the page doesn't say that there are 
     == ["Other tiles come close enough, but the filters hide them."]
 }
 
+test "an empty shelf blames the filters just when switching them off would list more" {
+  set_time_limit(120s)
+  name = each("B5", "O9")
+  filter = each("Sea", "Odile", "Turns", "Palette swaps")
+  tab = open_tab("/")
+  tab.click(cell(name))
+  tab.type("Most pixels off", "0")
+  (exact, listed) = (cards(tab, "exact").size, tab.count(css(".offer")))
+  expect tab.is_visible("No other tile comes close enough.")
+
+  tab.click(filter)
+  hides_some = tab.count(css(".offer")) < listed
+  expect tab.is_visible("No other tile comes close enough.") == not hides_some
+  expect tab.is_visible("Other tiles come close enough, but the filters hide them.") == hides_some
+  expect tab.is_visible("There's an exact fit, but the filters hide it.")
+    == (exact > 0 and cards(tab, "exact").is_empty())
+}
+
 test "turns and palette swaps can each be switched off" {
   tab = at_the_gap_in_the_road()
   tab.click("Palette swaps")
