@@ -40,6 +40,10 @@ pub live counts = offers.facet_counts(@candidates, @filters)
 // This takes no notice of the filters.
 pub live has_exact_fit = @candidates.any(found => found.is_exact())
 
+// Whether any tile is close enough for the slider, and has no card because of another filter.
+pub live hides_a_tile =
+  offers.offers(@candidates, Filters { tolerance: @filters.tolerance }).size > @listed.size
+
 pub live previewed = @listed
   .first_where(offer => offer.tile_id == @pointed_at)
   .map(offer => offer.ways[way_number(offer)])

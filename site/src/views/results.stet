@@ -38,7 +38,11 @@ pub view Results() {
         }
       </Shelf>
       <Shelf kind="near" title="Near fits" offers={finder.shelves.near}>
-        "No other tile comes close enough."
+        if finder.hides_a_tile {
+          "Other tiles come close enough, but the filters hide them."
+        } else {
+          "No other tile comes close enough."
+        }
       </Shelf>
     }
   </section>
