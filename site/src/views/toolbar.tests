@@ -30,6 +30,15 @@ test "a scene that has been worked on is replaced only after asking, and undo br
   expect contents(tab, "H6") == "Stream by Ines"
 }
 
+test "before a scene is replaced, the page names each thing that would put it beyond undo" {
+  tab = open_tab("/")
+  tab.click("Place Stream by Ines")
+  choose(tab, "Empty scene")
+  for limit in ["200 steps", "close", "reload", "another tab"] {
+    expect tab.has_text(css("dialog"), limit)
+  }
+}
+
 test "a download has the tiles that were placed, without their marks" {
   tab = open_tab("/")
   tab.click(cell("B5"))
