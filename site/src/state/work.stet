@@ -12,7 +12,9 @@ import ../rules/scene { Cell, Scene }
 import ../rules/survey
 import ./library
 
-var history = undo.History<Saved>.new(max_steps: 200)
+const undo_steps = 200
+
+var history = undo.History<Saved>.new(max_steps: undo_steps)
 
 // Undo mustn't erase what another tab has done, so a change from there clears the history.
 live slot = storage.slot(
@@ -84,7 +86,8 @@ pub fn fill_holes() {
 // With no starter, this opens an empty scene. Returns false if it wasn't opened.
 pub fn start_over(starter: Starter?) -> Bool {
   if has_own_work() {
-    detail = "Only one scene is kept. Undo brings yours back, until you close or reload the page."
+    detail = "Only one scene is kept. Undo can bring yours back within {undo_steps} steps, "
+      + "unless you close or reload the page, or change the scene in another tab."
     if not await dialog.confirm("Replace your scene?", detail: detail, accept: "Replace") {
       return false
     }
