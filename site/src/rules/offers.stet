@@ -87,9 +87,7 @@ pub fn offers(candidates: [Candidate], filters: Filters) -> List<Offer> {
 
   // Each tile has one card, and the closest come first.
   claim result.all_distinct(offer => offer.tile_id)
-  claim every at in 1..result.size {
-    result[at - 1].ways[0].clashes.size <= result[at].ways[0].clashes.size
-  }
+  claim is_closest_first(result)
 
   groups = by_tile(candidates, filters)
   var listed = List<Offer>()
@@ -109,6 +107,14 @@ pub fn offers(candidates: [Candidate], filters: Filters) -> List<Offer> {
   }
 
   listed.sorted_by(offer => rank(offer.ways[0]))
+}
+
+pub spec fn is_closest_first(cards: [Offer]) -> Bool {
+  (every card in cards { card.ways.size > 0 }) and every later in 0..cards.size {
+    every earlier in 0..later {
+      cards[earlier].ways[0].clashes.size <= cards[later].ways[0].clashes.size
+    }
+  }
 }
 
 // A card has some ways of one tile, which all deserve to be there, and starts at the closest.

@@ -1,7 +1,7 @@
 // The two lists that an artist sees, and what they promise about the scene.
 import ./fit { clashes, fits_exactly }
 import ./look { Look, has_no_twins }
-import ./offers { Filters, Offer, deserves_listing, is_sound, is_wanted }
+import ./offers { Filters, Offer, deserves_listing, is_closest_first, is_sound, is_wanted }
 import ./scene { Cell, Scene }
 import ./search { Candidate, has_every_fit, is_truthful, repeats_no_look }
 
@@ -9,6 +9,7 @@ pub data Shelves { exact: List<Offer>, near: List<Offer> }
 
 pub fn shelve(listed: [Offer]) -> Shelves {
   claim is_split(result, listed)
+  claim if is_closest_first(listed) { is_closest_first(result.near) }
   claim if listed.all_distinct(offer => offer.tile_id) {
     (result.exact + result.near).all_distinct(offer => offer.tile_id)
   }
@@ -27,6 +28,7 @@ pub proof fn shelves_tell_the_truth(library: [Look], scene: Scene, cell: Cell, f
     shows_only_fits(shelves, library, scene, cell, filters)
       and loses_no_fit(shelves, library, scene, cell, filters)
       and repeats_nothing(shelves, library)
+      and is_closest_first(shelves.near)
   }
 
   if search.search(library, scene, cell) returns candidates
