@@ -7,9 +7,16 @@ A pixel art tile library that you search by clicking a hole in a scene. It has 3
     stet prove          # proves the claims
     stet release        # writes the site to site/dist
 
+## Questions for the owner
+1. **Should a warning look farther than one hole?** It doesn't, as the brief asks. So a tile with no warning can still lead to a dead hole, mostly where there are many holes together. In Blossom farm, Fill all couldn't finish after a third of the different exact fits that have no warning. Looking farther would slow each search.
+2. **Should warnings and Fill all obey the filters?** They use the whole library, so Fill all may turn a tile while Turns is off.
+3. **Should a card warn of a hole that was already hopeless?** It does, so beside such a hole every card is amber. The alternative is to warn only of holes that the tile itself would spoil.
+4. **Should there be a way to keep a copy of a scene?** Only one is kept, and a PNG can't be opened again. A replaced scene is gone once Undo can't reach it, and a browser that's killed can lose its last minute of saves. Saving to a file would cover both.
+5. **Should the page speak up about a saved scene that it can't fully read?** Only hand editing or another version can make one, so this matters once tiles are added. Unreadable text silently gives way to the first starter, and is copied to the key `scene.unread` at the next save. An unknown tile silently becomes a hole, and the next save forgets it.
+
 ## Using it
 - **Click a hole** to list its exact fits and then its near fits, whose wrong pixels are pink. Click a placed tile to replace it or lift it out.
-- **Point at a card** to try it in the scene, and click to place it. Its arrows step through the turns and palettes that fit. Amber stripes warn of a hole that nothing could then fill.
+- **Point at a card** to try it in the scene, and click to place it. Its arrows step through the turns and palettes that fit, and it keeps your choice while that look is listed. Amber stripes warn of a hole that nothing could then fill.
 - **Narrow the list** by artist and terrain, switch off turns or palette swaps, or set how near is near.
 - **Browse all** and click a tile to search backward, for the holes that it fits.
 - **Fill all** tries to finish the scene. The **Scene** menu has three unfinished scenes, an empty one, and PNG downloads. Press `?` for the keys.
@@ -27,7 +34,7 @@ These are claims in site/src/rules, and hold for any library, scene and filters.
 - **Exact means exact.** Every way on a card under "Exact fits" matches every touching pixel of every placed neighbor, and no way under "Near fits" does (fit.stet, shelves.stet).
 - **Near fits list precisely the pixels that disagree,** each once, and no more of them than the slider allows (search.stet, shelves.stet).
 - **The list has just what the filters ask for.** No exact fit that they allow is left out, and a near fit is left out only if its tile is under "Exact fits" (offers.stet, shelves.stet).
-- **Each tile has one card,** and the closest cards come first (offers.stet).
+- **Each tile has one card,** and the closest cards come first (offers.stet, shelves.stet).
 - **Turns that look identical appear once,** both among a tile's looks and on its card, and no permitted picture is missing from the library (look.stet, shelves.stet).
 - **Upright tiles are never turned,** and no tile takes a palette that it doesn't permit. That covers whatever is offered or placed, even from a saved scene that was edited by hand (look.stet). Each turn moves the pixels as its name says (turn.stet).
 - **A candidate warns just when** it would leave a hole beside it that no look in the library fits exactly (outlook.stet, search.stet). Once it's placed, those are the dead holes beside it, and no hole farther away has changed (survey.stet).
@@ -44,6 +51,8 @@ The proofs about cards and saving suppose that no two tiles share an id, which i
 - That Fill all finishes each starter and an empty scene.
 - The generated art, which designs are upright, the starter scenes and the PNGs. A saved scene names its tiles by id, so checksums guard each id's title and permissions, and its colors in every turn and palette.
 - All that the page shows and does. session.tests plays two fixed random sessions beside a model. After each step, it compares the scene's picture, marks and crosses, the counts, the close-up and every card's words with what the rules say, and the pictures of two cards. Saving, undo across tabs, the keys, the phone layout and where a mark lies on the screen are tested by example. The colors that a browser finally paints aren't checked.
+- That no change is saved over a scene that its tab hasn't shown. Two tabs that save within a few milliseconds can still lose one change, since the browser has no lock.
+- That a card's arrows, the filters and a sheet's looks stay put as they're clicked, in four sizes of window, and that a zoomed scene follows the keys without leaving its frame (layout.tests).
 
 ## The code
 In site/src, rules/ has the rules, art/ generates the tiles and scenes, state/ has the vars, and views/ draws them.
