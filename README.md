@@ -7,21 +7,22 @@ A pixel art tile library that you search by clicking a hole in a scene. It has 3
     stet prove          # proves the claims
     stet release        # writes the site to site/dist
 
-## Questions for the owner
-1. **Should a warning look farther than one hole?** It doesn't, as the brief asks. So a tile with no warning can still lead to a dead hole, mostly where there are many holes together. In Blossom farm, Fill all couldn't finish after a third of the different exact fits that have no warning. Looking farther would slow each search.
-2. **Should warnings and Fill all obey the filters?** They use the whole library, so Fill all may turn a tile while Turns is off.
-3. **Should a card warn of a hole that was already hopeless?** It does, so beside such a hole every card is amber. The alternative is to warn only of holes that the tile itself would spoil.
-4. **Should there be a way to keep a copy of a scene?** Only one is kept, and a PNG can't be opened again. A replaced scene is gone once Undo can't reach it, and a browser that's killed can lose its last minute of saves. Saving to a file would cover both.
-5. **Should the page speak up about a saved scene that it can't fully read?** Only hand editing or another version can make one, so this matters once tiles are added. Unreadable text silently gives way to the first starter, and is copied to the key `scene.unread` at the next save. An unknown tile silently becomes a hole, and the next save forgets it.
-
 ## Using it
 - **Click a hole** to list its exact fits and then its near fits, whose wrong pixels are pink. Click a placed tile to replace it or lift it out.
 - **Point at a card** to try it in the scene, and click to place it. Its arrows step through the turns and palettes that fit, and it keeps your choice while that look is listed. Amber stripes warn of a hole that nothing could then fill.
 - **Narrow the list** by artist and terrain, switch off turns or palette swaps, or set how near is near.
 - **Browse all** and click a tile to search backward, for the holes that it fits.
 - **Fill all** tries to finish the scene. The **Scene** menu has three unfinished scenes, an empty one, and PNG downloads. Press `?` for the keys.
+- **Save to a file,** in that menu, downloads `scene.json` and changes nothing. **Open a file** gives that scene back, in any browser. Like a starter, it asks before replacing your own work, and is one step of Undo.
 
 One scene is kept in the browser. Undo goes back up to 200 steps, and lasts until a reload, or until another tab changes the scene. A tab that slept through such a change catches up at its next edit, which it refuses.
+
+## A damaged scene
+No part of a stored or opened scene is dropped without the page saying so.
+- **An entry that can't be used costs only that entry.** That's one with an unknown tile, a cell outside the scene, or a turn or palette that's unknown or that its tile doesn't permit. Of several usable entries for one cell, the last stands. The page says how many it left out, and names the cells that are holes because of it.
+- **Stored text that isn't a scene** gives way to the first starter, and the page says so. The next save copies it to the key `scene.unread`.
+- Both notices stay until they're dismissed. A sound scene brings none.
+- **A file that isn't a scene** is refused with a message, before any question, and changes nothing.
 
 ## How the brief was read
 - A border pixel matches if it has the same color as the pixel that it touches. Diagonal cells and the scene's edge ask for nothing.
