@@ -1,16 +1,34 @@
 // Helpers for the page tests.
 import codec
 import json
-import test_tabs { BrowserTab, css, open_blank_tab }
+import test_tabs { BrowserTab, css, open_blank_tab, open_tab }
 import ./rules/saved { Saved }
 import ./rules/scene { Scene }
 
 // Opens the page with `scene` as the one that was saved.
-pub fn open_with(scene: Scene) -> BrowserTab {
+pub fn open_with(scene: Scene) -> BrowserTab { open_with_text(json.encode(Saved.of(scene))) }
+
+pub fn open_with_text(stored: Str) -> BrowserTab {
   tab = open_blank_tab()
-  tab.store(:local, "scene", json.encode(Saved.of(scene)))
+  tab.store(:local, "scene", stored)
   tab.visit("/")
   tab
+}
+
+// Harbor village with Lane by Ines placed at B5, which leaves 10 holes.
+pub fn open_lane_scene() -> BrowserTab {
+  tab = open_tab("/")
+  tab.click(cell("B5"))
+  tab.click("Place Lane by Ines")
+  tab
+}
+
+pub fn stored_text(tab: BrowserTab) -> Text {
+  tab.stored(:local, "scene") else panic("no scene is stored")
+}
+
+pub fn notices(tab: BrowserTab) -> List<Text> {
+  tab.texts(css(".toast")).map(text => text.replace(" ×", ""))
 }
 
 // The button of a cell such as "H6".
