@@ -36,6 +36,13 @@ pub fn Saved.restore(self, tiles: [Frozen<Tile>]) -> Scene {
     if result.at(cell) is some(look) { tiles.has(look.tile) }
   }
 
+  // One entry never costs another its cell.
+  claim every placed in @placements {
+    if is_usable(placed, tiles) {
+      result.at(Cell { column: placed.column, row: placed.row }) is not none
+    }
+  }
+
   // The page shows only what it has saved and restored, so every placing relies on this.
   claim every original: Scene {
     if records(self, original) and is_made_of(original, tiles) {
@@ -62,6 +69,12 @@ pub fn Saved.restore(self, tiles: [Frozen<Tile>]) -> Scene {
   }
 
   scene
+}
+
+spec fn is_usable(placed: Placement, tiles: [Frozen<Tile>]) -> Bool {
+  tiles.all_distinct(tile => tile.id) and any tile in tiles {
+    tile.id == placed.tile_id and tile.permits(placed.turn, placed.palette)
+  }
 }
 
 // Each tile in the scene has a placement, and each placement describes the tile in its cell.
