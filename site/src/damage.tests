@@ -61,6 +61,15 @@ test "a scene that's cut short gives way to the first starter, and the page says
   expect tab.stored(:local, "scene.unread") == cut_short and notices(tab) == []
 }
 
+test "an edit that's undone doesn't bring the damage or its notice back" {
+  tab = reload_damaged(text => with_a1(text, "tile_id", 9999))
+  for label in ["Dismiss", "Place Stream by Ines", "Undo"] { tab.click(label) }
+  wait(1s)
+  expect notices(tab) == []
+  tab.reload()
+  expect notices(tab) == [] and tab.is_visible("11 holes") and contents(tab, "B5") == "Lane by Ines"
+}
+
 data Entry is Json { column: Int, row: Int, tile_id: Int, turn: Text, palette: Text }
 
 fn one_of<T: Copy + Owned>(choices: [T], edit rng: Rng) -> T { choices[rng.below(choices.size)] }

@@ -1,12 +1,11 @@
 // Helpers for the page tests.
 import codec
-import json
 import test_tabs { BrowserTab, css, open_blank_tab, open_tab }
 import ./rules/saved { Saved }
 import ./rules/scene { Scene }
 
 // Opens the page with `scene` as the one that was saved.
-pub fn open_with(scene: Scene) -> BrowserTab { open_with_text(json.encode(Saved.of(scene))) }
+pub fn open_with(scene: Scene) -> BrowserTab { open_with_text(Saved.of(scene).text()) }
 
 pub fn open_with_text(stored: Str) -> BrowserTab {
   tab = open_blank_tab()

@@ -77,7 +77,8 @@ test "Fill all keeps what was there, saves what it adds, and counts truly" {
   // It goes by the whole library, whatever the filters say.
   tab.click("Sea")
   tab.click("Fill all")
-  after = json.decode<Saved>(tab.stored(:local, "scene") else "").restore(collective.draw_library())
+  after =
+    json.decode<Saved>(tab.stored(:local, "scene") else "").restore(collective.draw_library()).scene
   screen.expect_scene(tab, library, after)
   expect all_cells.all(cell => before.is_hole(cell) or after.at(cell) == before.at(cell))
   expect survey.misfits(after) == survey.misfits(before)

@@ -9,8 +9,51 @@ import ./turn { Turn }
 data Placement { column: Column, row: Row, tile_id: Int, turn: Turn, palette: Palette }
 Placement is Json
 
-pub type Saved { placements: List<Placement> }
-pub Saved is Json
+fn Placement.cell(self) -> Cell { Cell { column: @column, row: @row } }
+
+// What the page writes.
+data Document { placements: List<Placement> }
+Document is Json { is_saved = true }
+
+// `illegible` has an item for each entry that isn't a placement: its cell, if it names one.
+pub type Saved { placements: List<Placement>, illegible: List<Cell?> = [] }
+pub Saved is Json { skip illegible }
+
+pub fn Saved.text(self) -> Text { json.encode(Document { placements: @placements }) }
+
+// Returns none if the text isn't a scene at all.
+pub fn Saved.read(text: Str) -> Saved? {
+  document = json.try_decode<Document>(text) else return salvage(text)
+  Saved { placements: document.placements }
+}
+
+data Entries is Json { placements: List<json.RawJson> }
+data Position is Json { column: Int, row: Int }
+
+fn Position.cell(self) -> Cell? {
+  Cell { column: try Column.of(@column), row: try Row.of(@row) }
+}
+
+// Reads an entry at a time, so that a damaged one doesn't cost the rest.
+fn salvage(text: Str) -> Saved? {
+  entries = (try json.try_decode<Entries>(text)).placements
+
+  // A list in which nothing has a position is a list of something else.
+  if not entries.is_empty() and entries.all(entry => position_in(entry) is none) { return none }
+
+  var saved = Saved { placements: [] }
+  for entry in entries {
+    if json.try_decode<Placement>(entry.text()) is some(placed) {
+      saved.placements.push(placed)
+    } else {
+      saved.illegible.push(position_in(entry)?.cell())
+    }
+  }
+
+  saved
+}
+
+fn position_in(entry: json.RawJson) -> Position? { json.try_decode<Position>(entry.text()) }
 
 pub fn Saved.of(scene: Scene) -> Saved {
   claim records(result, scene)
@@ -29,46 +72,49 @@ fn placement_of(look: Look, cell: Cell) -> Placement {
   }
 }
 
-// Stored text can say anything. A tile that's unknown, or used in a way that its artist doesn't
-// permit, leaves a hole.
-pub fn Saved.restore(self, tiles: [Frozen<Tile>]) -> Scene {
+// `holes` has the cells that are holes because an entry was left out.
+pub data Restored { scene: Scene, left_out: Int, holes: List<Cell> }
+
+// Stored text can say anything. An entry is left out if its tile is unknown, or is used in a way
+// that its artist doesn't permit, or if a later one takes its cell.
+pub fn Saved.restore(self, tiles: [Frozen<Tile>]) -> Restored {
   claim every cell: Cell {
-    if result.at(cell) is some(look) { tiles.has(look.tile) }
+    if result.scene.at(cell) is some(look) { tiles.has(look.tile) }
   }
 
   // One entry never costs another its cell.
   claim every placed in @placements {
-    if is_usable(placed, tiles) {
-      result.at(Cell { column: placed.column, row: placed.row }) is not none
-    }
+    if is_usable(placed, tiles) { result.scene.at(placed.cell()) is not none }
   }
 
   // The page shows only what it has saved and restored, so every placing relies on this.
   claim every original: Scene {
     if records(self, original) and is_made_of(original, tiles) {
-      every cell: Cell { result.at(cell) == original.at(cell) }
+      every cell: Cell { result.scene.at(cell) == original.at(cell) }
     }
   }
 
-  var scene = Scene()
+  var scene = Scene(), left_out = @illegible
   for at, placed in @placements {
     invariant every original: Scene {
       if records(self, original) and is_made_of(original, tiles) {
         (every cell: Cell {
           scene.at(cell) is none or scene.at(cell) == original.at(cell)
-        })
-          and (every done in @placements[..at] {
-            scene.at(Cell { column: done.column, row: done.row }) is not none
-          })
+        }) and (every done in @placements[..at] { scene.at(done.cell()) is not none })
       }
     }
 
-    tile = tiles.first_where(each => each.id == placed.tile_id) else continue
-    cell = Cell { column: placed.column, row: placed.row }
-    scene.put(cell, Look.of(tile, placed.turn, placed.palette))
+    (cell, look) = (placed.cell(), placed.look(tiles))
+    if look is none or not scene.is_hole(cell) { left_out.push(cell) }
+    if look is not none { scene.put(cell, look) }
   }
 
-  scene
+  holes = scene.holes().filter(hole => left_out.has(hole))
+  Restored { scene, left_out: left_out.size, holes }
+}
+
+fn Placement.look(self, tiles: [Frozen<Tile>]) -> Look? {
+  Look.of(try tiles.first_where(tile => tile.id == @tile_id), @turn, @palette)
 }
 
 spec fn is_usable(placed: Placement, tiles: [Frozen<Tile>]) -> Bool {

@@ -7,23 +7,28 @@ import ../rules/fill
 import ../art/bitmap { Bitmap }
 import ../art/starters { Starter }
 import ../rules/look { Look }
-import ../rules/saved { Saved }
+import ../rules/saved { Restored, Saved }
 import ../rules/scene { Cell, Scene }
 import ../rules/survey
 import ./library
 
 const undo_steps = 200
+const first_starter = Starter.harbor
+const until_dismissed = 0s
 
 var history = undo.History<Saved>.new(max_steps: undo_steps)
 
 // Undo mustn't erase what another tab has done, so a change from there clears the history.
 live slot = storage.slot(
   "scene",
-  Saved.of(Starter.harbor.lay(library.looks)),
+  Saved.of(first_starter.lay(library.looks)),
+  from_text: Saved.read,
+  to_text: Saved.text,
   on.outside_change: @history.clear(),
 )
 
-pub live scene = @slot.value.restore(library.tiles)
+live restored = @slot.value.restore(library.tiles)
+pub live scene = @restored.scene
 pub live scene_url = Bitmap.of_scene(@scene).url()
 pub live misfits = survey.misfits(@scene)
 pub live is_finished = survey.is_finished(@scene)
@@ -31,13 +36,35 @@ pub live dead_holes = survey.dead_holes(library.looks, @scene)
 pub live can_undo = @history.can_undo()
 pub live can_redo = @history.can_redo()
 
+task report_stored_damage {
+  restart on @slot.value, @slot.is_unreadable
+
+  if @slot.is_unreadable {
+    notice = "Couldn't read the saved scene, so {first_starter.label} was opened instead."
+    toasts.show(notice, kind: :warning, duration: until_dismissed)
+  }
+
+  report_left_out(@restored, "the saved scene")
+}
+
+fn report_left_out(opened: Restored, source: Str) {
+  if opened.left_out == 0 { return }
+  var notice = "Left out {opened.left_out.with_noun("entry", "entries")} of {source}."
+  if not opened.holes.is_empty() {
+    holes = if opened.holes.size == 1 { "a hole" } else { "holes" }
+    notice.add(" That leaves {holes} at {opened.holes.map(hole => hole.name()).join(", ")}.")
+  }
+
+  toasts.show(notice, kind: :warning, duration: until_dismissed)
+}
+
 // Putting none lifts out the cell's tile.
 pub fn put(cell: Cell, look: Look?) { _ = change_to(@scene.after_putting(cell, look)) }
 
 // Returns false if another tab got there first.
 fn change_to(next: Scene) -> Bool {
   if next == @scene { return true }
-  before = copy @slot.value
+  before = Saved.of(@scene)
   if not save(Saved.of(next)) { return false }
   @history.record(before)
   true
@@ -56,8 +83,11 @@ pub fn step_forward() {
 // A tab that was frozen may have missed another's save. What was chosen for the old scene may not
 // fit the new one, so this then saves nothing, and returns false.
 fn save(next: Saved) -> Bool {
-  shown = copy @slot.value
-  is_saved = @slot.change(stored => {
+  (shown, was_unreadable) = (copy @slot.value, @slot.is_unreadable)
+
+  // To `change`, text that can't be read looks just like the first starter.
+  @slot.read_again()
+  is_saved = @slot.is_unreadable == was_unreadable and @slot.change(stored => {
     if stored != shown { return false }
     stored = next
     true
