@@ -1,10 +1,12 @@
-// What the page makes of a stored scene that has been damaged.
+// What the page makes of a stored or opened scene that has been damaged.
 import json { Json }
 import random { Rng }
 import test_tabs { BrowserTab, open_tab, wait }
 import ./art/bitmap { Bitmap }
 import ./art/collective
-import ./page { contents, notices, open_lane_scene, open_with_text, png_of, stored_text }
+import ./page {
+  choose_file, contents, notices, open_lane_scene, open_with_text, png_of, stored_text,
+}
 import ./rules/look { Look }
 import ./rules/palette { Palette }
 import ./rules/scene { Cell, Scene, all_cells }
@@ -108,12 +110,17 @@ fn Entry.look(self, tiles: [Frozen<Tile>]) -> Look? {
 }
 
 // The ways that a tab can come by a scene that it didn't write.
-type Arrival = on_opening | from_another_tab | while_asleep
+type Arrival = on_opening | from_another_tab | while_asleep | in_a_file
 
 fn receive(text: Str, arrival: Arrival) -> BrowserTab {
   if arrival == :on_opening { return open_with_text(text) }
   tab = open_tab("/")
-  tab.store(:local, "scene", text, is_heard: arrival == :from_another_tab)
+  if arrival == :in_a_file {
+    choose_file(tab, text)
+  } else {
+    tab.store(:local, "scene", text, is_heard: arrival == :from_another_tab)
+  }
+
   if arrival == :while_asleep { tab.click("Place Stream by Ines") }
   tab
 }
@@ -148,7 +155,7 @@ test "each cell gets its last usable entry, and the page owns up to all the othe
 test "however stored text that isn't a scene arrives, the page says so and keeps it aside" {
   set_time_limit(120s)
   text = each("", "[]", `{"placements":[{"colu`, `{"tiles":[]}`, `{"placements":[1,2]}`)
-  tab = receive(text, each(Arrival.all))
+  tab = receive(text, each(Arrival.all.filter(arrival => arrival != :in_a_file)))
   wait(1m)
   expect notices(tab) == [unreadable]
   tab.click("Place Stream by Ines")

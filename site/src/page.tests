@@ -1,6 +1,6 @@
 // Helpers for the page tests.
 import codec
-import test_tabs { BrowserTab, css, open_blank_tab, open_tab }
+import test_tabs { BrowserTab, css, open_blank_tab, open_tab, role }
 import ./rules/saved { Saved }
 import ./rules/scene { Scene }
 
@@ -20,6 +20,18 @@ pub fn open_lane_scene() -> BrowserTab {
   tab.click(cell("B5"))
   tab.click("Place Lane by Ines")
   tab
+}
+
+// Picks from the Scene menu.
+pub fn choose(tab: BrowserTab, item: Str) {
+  tab.click(role(:button, "Scene"))
+  tab.click(item)
+}
+
+pub fn choose_file(tab: BrowserTab, body: [u8]) {
+  tab.add_file("scene.json", "application/json", body)
+  choose(tab, "Open a file")
+  tab.type(css("input[type=file]"), "scene.json")
 }
 
 pub fn stored_text(tab: BrowserTab) -> Text {

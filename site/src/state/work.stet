@@ -115,15 +115,35 @@ pub fn fill_holes() {
 
 // With no starter, this opens an empty scene. Returns false if it wasn't opened.
 pub fn start_over(starter: Starter?) -> Bool {
+  await replace_with(starter?.lay(library.looks) else Scene())
+}
+
+// Returns false if it wasn't opened.
+pub fn open_file(file: File) -> Bool {
+  text = await Files.read_text(file)
+  found = (if text is some(contents) { Saved.read(contents) } else { none }) else {
+    toasts.show("That file couldn't be read as a scene, so it wasn't opened.", kind: :error)
+    return false
+  }
+
+  opened = found.restore(library.tiles)
+  if not await replace_with(opened.scene) { return false }
+  report_left_out(opened, "the file")
+  true
+}
+
+fn replace_with(next: Scene) -> Bool {
   if has_own_work() {
     detail = "Only one scene is kept. Undo can bring yours back within {undo_steps} steps, "
-      + "unless you close or reload the page, or change the scene in another tab."
+      + "unless you close or reload the page, or change the scene in another tab. "
+      + "To keep a copy, cancel and choose “Save to a file” in the Scene menu."
     if not await dialog.confirm("Replace your scene?", detail: detail, accept: "Replace") {
       return false
     }
   }
 
-  change_to(starter?.lay(library.looks) else Scene())
+  // Even if it's showing already, what's stored may be damaged, or another tab's.
+  if next == @scene { save(Saved.of(next)) } else { change_to(next) }
 }
 
 fn has_own_work() -> Bool {
@@ -133,4 +153,8 @@ fn has_own_work() -> Bool {
 pub fn download(scale: Int) {
   png = Bitmap.of_scene(@scene).enlarged(scale).png()
   Files.download(Files.from_bytes("scene-{scale}x.png", "image/png", png))
+}
+
+pub fn save_to_file() {
+  Files.download(Files.from_bytes("scene.json", "application/json", Saved.of(@scene).text()))
 }

@@ -1,5 +1,5 @@
 import test_tabs { BrowserTab, css, open_blank_tab, open_tab, role }
-import ../page { cell, contents, open_with }
+import ../page { cell, choose_file, contents, open_with, stored_text }
 import ../rules/scene { all_cells }
 
 with test_tabs
@@ -61,9 +61,18 @@ test "a tab that slept through another's save doesn't erase it" {
   expect contents(slept, "B5") == "Lane by Ines"
 }
 
-type Change = place | place_from_sheet | lift_out | fill_all | new_scene | undo | redo
+type Change =
+  | place
+  | place_from_sheet
+  | lift_out
+  | fill_all
+  | new_scene
+  | open_file
+  | open_same
+  | undo
+  | redo
 
-fn make_change(tab: BrowserTab, change: Change) {
+fn make_change(tab: BrowserTab, change: Change, shown: Str) {
   match change {
     :place => tab.click("Place Grass by Yuki")
     :place_from_sheet => {
@@ -77,21 +86,26 @@ fn make_change(tab: BrowserTab, change: Change) {
       tab.click("Winter pass")
       tab.click("Replace")
     }
+    :open_file | :open_same => {
+      choose_file(tab, if change == :open_same { shown } else { `{"placements":[]}` })
+      tab.click("Replace")
+    }
     :undo => tab.click("Undo")
     :redo => tab.click("Redo")
   }
 }
 
 test "no change is saved over a scene that its tab hasn't shown" {
-  set_time_limit(120s)
+  set_time_limit(300s)
   change = each(Change.all)
   tab = open_tab("/")
   tab.click(cell("D1"))
   for label in ["Place Oak by Ines", "Place Bush by Ines", "Undo"] { tab.click(label) }
 
+  shown = stored_text(tab)
   theirs = `{"placements":[{"column":0,"row":0,"tile_id":1,"turn":"unturned","palette":"summer"}]}`
   tab.store(:local, "scene", theirs, is_heard: false)
-  make_change(tab, change)
+  make_change(tab, change, shown)
   expect tab.stored(:local, "scene") == theirs
 
   // The tab catches up, says why nothing was done, and works again.

@@ -1,4 +1,5 @@
 import icons { Icon }
+import uploads
 import widgets/menus
 import ../art/starters { Starter }
 import ../state/finder
@@ -46,6 +47,12 @@ action open(starter: Starter?) {
   if await work.start_over(starter) { finder.select(work.scene.holes().first()) }
 }
 
+action open_file(file: File) {
+  queue if running
+
+  if await work.open_file(file) { finder.select(work.scene.holes().first()) }
+}
+
 view SceneMenu() {
   <menus.Menu>
     view label() { "Scene" <Icon name={icons.chevron_down}/> }
@@ -58,10 +65,28 @@ view SceneMenu() {
       <Icon name={icons.square_dashed}/>"Empty scene"
     </menus.MenuItem>
     <hr/>
+    <menus.MenuItem on.click={Window.click_match("#file-chooser", 0)}>
+      <Icon name={icons.folder_open}/>"Open a file"
+    </menus.MenuItem>
+    <menus.MenuItem on.click={work.save_to_file()}>
+      <Icon name={icons.save}/>"Save to a file"
+    </menus.MenuItem>
+    <hr/>
     for scale in [1, 4] {
       <menus.MenuItem on.click={work.download(scale)}>
         <Icon name={icons.download}/>"Download PNG at {scale}×"
       </menus.MenuItem>
     }
   </menus.Menu>
+
+  // It's outside the menu, which has closed by the time that a file is chosen.
+  <uploads.FileButton
+    id="file-chooser"
+    hidden
+    accept=".json,application/json"
+    multiple={false}
+    on.files={for file in value { open_file(file) }}
+  >
+    "Scene file"
+  </uploads.FileButton>
 }

@@ -1,13 +1,8 @@
-import test_tabs { BrowserTab, css, open_tab, role }
+import test_tabs { css, open_tab }
 import ../art/bitmap { color_in }
-import ../page { cell, contents }
+import ../page { cell, choose, contents }
 
 with test_tabs
-
-fn choose(tab: BrowserTab, item: Str) {
-  tab.click(role(:button, "Scene"))
-  tab.click(item)
-}
 
 test "in an empty scene, every tile fits" {
   tab = open_tab("/")
