@@ -87,20 +87,49 @@ pub fn Saved.restore(self, tiles: [Frozen<Tile>]) -> Restored {
     if is_usable(placed, tiles) { result.scene.at(placed.cell()) is not none }
   }
 
+  // Each tile comes from the last usable entry for its cell.
+  claim has_last_usable(result.scene, @placements, tiles)
+
+  // Each entry is either a tile of the scene or is counted as left out.
+  claim result.left_out + result.scene.tile_count() == @placements.size + @illegible.size
+  claim every cell: Cell {
+    result.holes.has(cell) == (result.scene.at(cell) is none and has_entry_for(self, cell))
+  }
+
+  // If there's nothing to report, nothing was lost.
+  claim if result.left_out == 0 {
+    @illegible.is_empty() and every placed in @placements { shows(result.scene, placed) }
+  }
+
   // The page shows only what it has saved and restored, so every placing relies on this.
   claim every original: Scene {
     if records(self, original) and is_made_of(original, tiles) {
-      every cell: Cell { result.scene.at(cell) == original.at(cell) }
+      result.left_out == 0 and every cell: Cell { result.scene.at(cell) == original.at(cell) }
     }
   }
 
   var scene = Scene(), left_out = @illegible
   for at, placed in @placements {
+    invariant has_last_usable(scene, @placements[..at], tiles)
+    invariant left_out.size + scene.tile_count() == at + @illegible.size
+    invariant every hole: Cell {
+      if scene.at(hole) is none {
+        left_out.has(hole)
+          == (@illegible.has(hole) or any done in @placements[..at] { done.cell() == hole })
+      }
+    }
+
+    invariant if left_out.is_empty() {
+      @illegible.is_empty() and every done in @placements[..at] { shows(scene, done) }
+    }
+
     invariant every original: Scene {
       if records(self, original) and is_made_of(original, tiles) {
-        (every cell: Cell {
-          scene.at(cell) is none or scene.at(cell) == original.at(cell)
-        }) and (every done in @placements[..at] { scene.at(done.cell()) is not none })
+        left_out.is_empty()
+          and (every cell: Cell {
+            scene.at(cell) is none or scene.at(cell) == original.at(cell)
+          })
+          and (every done in @placements[..at] { scene.at(done.cell()) is not none })
       }
     }
 
@@ -123,14 +152,34 @@ spec fn is_usable(placed: Placement, tiles: [Frozen<Tile>]) -> Bool {
   }
 }
 
-// Each tile in the scene has a placement, and each placement describes the tile in its cell.
+spec fn shows(scene: Scene, placed: Placement) -> Bool {
+  scene.at(Cell { column: placed.column, row: placed.row }) is some(look)
+    and look.tile.id == placed.tile_id
+    and look.turn == placed.turn
+    and look.palette == placed.palette
+}
+
+spec fn has_last_usable(scene: Scene, placements: [Placement], tiles: [Frozen<Tile>]) -> Bool {
+  every cell: Cell {
+    scene.at(cell) is none or any at in 0..placements.size {
+      placements[at].cell() == cell
+        and shows(scene, placements[at])
+        and every later in at + 1..placements.size {
+          placements[later].cell() != cell or not is_usable(placements[later], tiles)
+        }
+    }
+  }
+}
+
+spec fn has_entry_for(saved: Saved, cell: Cell) -> Bool {
+  saved.illegible.has(cell) or any placed in saved.placements { placed.cell() == cell }
+}
+
+// Each tile in the scene has one entry, and each entry describes the tile in its cell.
 spec fn records(saved: Saved, scene: Scene) -> Bool {
-  (every placed in saved.placements {
-    scene.at(Cell { column: placed.column, row: placed.row }) is some(look)
-      and look.tile.id == placed.tile_id
-      and look.turn == placed.turn
-      and look.palette == placed.palette
-  })
+  saved.illegible.is_empty()
+    and saved.placements.all_distinct(placed => placed.cell())
+    and (every placed in saved.placements { shows(scene, placed) })
     and (every cell: Cell {
       scene.at(cell) is none or any placed in saved.placements {
         placed.column == cell.column and placed.row == cell.row
@@ -141,5 +190,14 @@ spec fn records(saved: Saved, scene: Scene) -> Bool {
 spec fn is_made_of(scene: Scene, tiles: [Frozen<Tile>]) -> Bool {
   tiles.all_distinct(tile => tile.id) and every cell: Cell {
     if scene.at(cell) is some(look) { tiles.has(look.tile) }
+  }
+}
+
+// A scene's text, in a file or in storage, opens as that scene, with nothing to report.
+pub proof fn opens_as_it_was_saved(scene: Scene, tiles: [Frozen<Tile>]) {
+  claim if is_made_of(scene, tiles) {
+    Saved.read(Saved.of(scene).text()) is some(saved)
+      and saved.restore(tiles).left_out == 0
+      and every cell: Cell { saved.restore(tiles).scene.at(cell) == scene.at(cell) }
   }
 }

@@ -54,6 +54,8 @@ pub fn Scene.at(self, cell: Cell) -> read Look? { @looks[cell.index()] }
 
 pub fn Scene.is_hole(self, cell: Cell) -> Bool { @at(cell) is none }
 
+pub spec fn Scene.tile_count(self) -> Int { @looks.count(look => look is not none) }
+
 pub fn Scene.holes(self) -> List<Cell> {
   claim every cell: Cell { result.has(cell) == (@at(cell) is none) }
   claim is_in_reading_order(result)
