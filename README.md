@@ -2,10 +2,10 @@
 
 A pixel art tile library that you search by clicking a hole in a scene. It has 335 generated tiles by six imaginary artists, whose habits don't always agree. It's a web page with no server, written in Stet. Stet's pages are experimental, and this one has only been tried in Chromium.
 
-    stet run --watch    # serves it at http://127.0.0.1:8080
-    stet test           # runs the tests
-    stet prove          # proves the claims
-    stet release        # writes the site to site/dist
+    stet run --watch       # serves it at http://127.0.0.1:8080
+    stet test --scripts    # runs the tests, two of which need that flag and Python 3
+    stet prove             # proves the claims
+    stet release --scripts # writes the site to site/dist
 
 ## Using it
 - **Click a hole** to list its exact fits and then its near fits, whose wrong pixels are pink. Click a placed tile to replace it or lift it out.
@@ -19,10 +19,12 @@ One scene is kept in the browser. Undo goes back up to 200 steps, and lasts unti
 
 ## A damaged scene
 No part of a stored or opened scene is dropped without the page saying so.
-- **An entry that can't be used costs only that entry.** That's one with an unknown tile, a cell outside the scene, or a turn or palette that's unknown or that its tile doesn't permit. Of several usable entries for one cell, the last stands. The page says how many it left out, and names the cells that are holes because of it.
+- **An entry that can't be used costs only that entry.** That's one with an unknown tile, a cell outside the scene, or a turn or palette that's unknown or that its tile doesn't permit, and also one with a field missing or of the wrong kind. Of several usable entries for one cell, the last stands. The page says how many it left out, and names the cells that are holes because of it.
 - **Stored text that isn't a scene** gives way to the first starter, and the page says so. The next save copies it to the key `scene.unread`.
 - Both notices stay until they're dismissed. A sound scene brings none.
 - **A file that isn't a scene** is refused with a message, before any question, and changes nothing.
+
+A scene is a JSON object with a list of `placements`. If the list isn't empty, at least one entry has to give a whole-number column and row. Fields with other names aren't part of a scene, and are ignored. Damaged text stays stored until the next change, so a reload before that brings its notice again.
 
 ## How the brief was read
 - A border pixel matches if it has the same color as the pixel that it touches. Diagonal cells and the scene's edge ask for nothing.
@@ -37,12 +39,13 @@ These are claims in site/src/rules, and hold for any library, scene and filters.
 - **The list has just what the filters ask for.** No exact fit that they allow is left out, and a near fit is left out only if its tile is under "Exact fits" (offers.stet, shelves.stet).
 - **Each tile has one card,** and the closest cards come first (offers.stet, shelves.stet).
 - **Turns that look identical appear once,** both among a tile's looks and on its card, and no permitted picture is missing from the library (look.stet, shelves.stet).
-- **Upright tiles are never turned,** and no tile takes a palette that it doesn't permit. That covers whatever is offered or placed, even from a saved scene that was edited by hand (look.stet). Each turn moves the pixels as its name says (turn.stet).
+- **Upright tiles are never turned,** and no tile takes a palette that it doesn't permit. That covers whatever is offered or placed, even from a file or a stored scene that was edited by hand (look.stet). Each turn moves the pixels as its name says (turn.stet).
 - **A candidate warns just when** it would leave a hole beside it that no look in the library fits exactly (outlook.stet, search.stet). Once it's placed, those are the dead holes beside it, and no hole farther away has changed (survey.stet).
 - **The scene's faults are all found.** The dead holes are just those that nothing fits, and the clashing tiles are just those with a pixel that disagrees, each counted once. A scene is finished just when every cell has a tile that fits exactly. Placing an exact fit never makes a clash (survey.stet).
 - **The backward search** lists just the holes that have a neighbor and that the look fits exactly (survey.stet).
 - **Fill all adds only exact fits from the library,** never changes a placed tile, and leaves no hole that any tile still fits (fill.stet). It may leave a dead hole that other choices would have avoided. The planner isn't proved to propose exact fits, so each proposal is checked on every call, and dropped if it doesn't fit.
-- **A scene is restored as it was saved,** given the same tiles (saved.stet). Writing it as JSON and storing that are only tested.
+- **A scene's text opens as that scene,** given the same tiles, with the same tile, turn and palette in every cell and nothing left out (saved.stet). Getting that text to and from storage or a file is only tested.
+- **Every entry is either in the scene or counted as left out.** Each cell has its last usable entry, and the holes to be named are just those that had an entry (saved.stet). Splitting damaged text into entries, and showing the notice, are only tested.
 
 The proofs about cards and saving suppose that no two tiles share an id, which is tested for this library.
 
@@ -51,11 +54,13 @@ The proofs about cards and saving suppose that no two tiles share an id, which i
 - That of several looks with one picture, the plainest is kept, so switching off turns or swaps hides no fit that doesn't need them.
 - That Fill all finishes each starter and an empty scene.
 - The generated art, which designs are upright, the starter scenes and the PNGs. A saved scene names its tiles by id, so checksums guard each id's title and permissions, and its colors in every turn and palette.
-- All that the page shows and does. session.tests plays two fixed random sessions beside a model. After each step, it compares the scene's picture, marks and crosses, the counts, the close-up and every card's words with what the rules say, and the pictures of two cards. Saving, undo across tabs, the keys, the phone layout and where a mark lies on the screen are tested by example. The colors that a browser finally paints aren't checked.
+- All that the page shows and does. session.tests plays two fixed random sessions beside a model. After each step, it compares the scene's picture, marks and crosses, the counts, the close-up and every card's words with what the rules say, and the pictures of two cards. Saving, files, undo across tabs, the keys, the phone layout and where a mark lies on the screen are tested by example.
+- That wrong pixels are painted pink, and a stranded hole with amber stripes and a cross. views/paint.tests reads a screenshot of one example of each. No other painted colors are checked.
+- That damage is reported however it arrives: as the page opens, from another tab, or in a file. damage.tests draws damaged scenes, and compares the page with a model.
 - That no change is saved over a scene that its tab hasn't shown. Two tabs that save within a few milliseconds can still lose one change, since the browser has no lock.
 - That a card's arrows, the filters and a sheet's looks stay put as they're clicked, in four sizes of window, and that a zoomed scene follows the keys without leaving its frame (layout.tests).
 
 ## The code
 In site/src, rules/ has the rules, art/ generates the tiles and scenes, state/ has the vars, and views/ draws them.
 
-The page uses Stet's look, panes, zoomable, icons, dialog, toasts, menus, tooltips and shortcuts. It leaves out combobox's MultiSelect, because a facet's few choices and their counts should all be in view at once. It leaves out tabs so that exact and near fits can be compared in one list.
+The page uses Stet's look, panes, zoomable, icons, dialog, toasts, menus, tooltips, shortcuts and uploads' FileButton. It leaves out combobox's MultiSelect, because a facet's few choices and their counts should all be in view at once. It leaves out tabs so that exact and near fits can be compared in one list.
