@@ -72,6 +72,24 @@ test "an edit that's undone doesn't bring the damage or its notice back" {
   expect notices(tab) == [] and tab.is_visible("11 holes") and contents(tab, "B5") == "Lane by Ines"
 }
 
+test "with the browser's storage full, damage is still reported just once, and edits go on" {
+  set_time_limit(120s)
+  is_cut = each(false, true)
+  tab = reload_damaged(text => if is_cut {
+    Text(text.first_bytes(500))
+  } else {
+    with_a1(text, "row", 9)
+  })
+
+  tab.set_storage_full(true)
+  tab.click("Place Stream by Ines")
+  tab.click("Place Stream by Kofi")
+  expect contents(tab, "H6") == "Stream by Kofi"
+  for _ in 0..2 { tab.click("Undo") }
+  expect contents(tab, "H6") == "hole"
+  expect notices(tab).count(notice => notice.contains("the saved scene")) == 1
+}
+
 data Entry is Json { column: Int, row: Int, tile_id: Int, turn: Text, palette: Text }
 
 fn one_of<T: Copy + Owned>(choices: [T], edit rng: Rng) -> T { choices[rng.below(choices.size)] }
