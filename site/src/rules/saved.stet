@@ -1,4 +1,4 @@
-// A scene as it's stored, where a tile is just its id.
+// A scene as it's stored or kept in a file, where a tile is just its id.
 import json { Json }
 import ./look { Look }
 import ./palette { Palette }
@@ -17,6 +17,8 @@ Document is Json { is_saved = true }
 
 // `illegible` has an item for each entry that isn't a placement: its cell, if it names one.
 pub type Saved { placements: List<Placement>, illegible: List<Cell?> = [] }
+
+// A slot asks for this, though the page reads and writes by the two functions below.
 pub Saved is Json { skip illegible }
 
 pub fn Saved.text(self) -> Text { json.encode(Document { placements: @placements }) }

@@ -36,13 +36,18 @@ pub live dead_holes = survey.dead_holes(library.looks, @scene)
 pub live can_undo = @history.can_undo()
 pub live can_redo = @history.can_redo()
 
-task report_stored_damage {
-  restart on @slot.value, @slot.is_unreadable
+task report_unreadable_scene {
+  restart on @slot.is_unreadable
 
   if @slot.is_unreadable {
     notice = "Couldn't read the saved scene, so {first_starter.label} was opened instead."
     toasts.show(notice, kind: :warning, duration: until_dismissed)
   }
+}
+
+// What this tab saves is always sound, so its own edits don't repeat the notice.
+task report_damaged_scene {
+  restart on @slot.value
 
   report_left_out(@restored, "the saved scene")
 }
