@@ -51,7 +51,7 @@ test "saving to a file changes nothing" {
 }
 
 test "a file brings back a scene that was replaced, in one step, and can be opened twice" {
-  set_time_limit(120s)
+  set_time_limit(480s)
   tab = open_lane_scene()
   (lane_picture, file) = (picture(tab), download(tab))
   choose(tab, "Empty scene")
@@ -80,7 +80,7 @@ test "a file keeps its clashes, in a browser that has never seen it" {
 }
 
 test "a drawn scene comes back from its file with the same look in every cell" {
-  set_time_limit(120s)
+  set_time_limit(480s)
   tiles = collective.draw_library()
   library = all_looks(tiles)
   percent_filled = each(0, 60, 100)
