@@ -15,12 +15,27 @@ A pixel art tile library that you search by clicking a hole in a scene. It has 3
 - **Fill all** tries to finish the scene. The **Scene** menu has three unfinished scenes, an empty one, and PNG downloads. Press `?` for the keys.
 - **Save to a file,** in that menu, downloads `scene.json` and changes nothing. **Open a file** gives that scene back, in any browser. Like a starter, it asks before replacing your own work, and is one step of Undo.
 
-One scene is kept in the browser. Undo goes back up to 200 steps, and lasts until a reload, or until another tab changes the scene. A tab that slept through such a change catches up at its next edit, which it refuses.
+One scene is kept in the browser. Undo goes back up to 200 steps, and lasts until a reload, or until another tab changes the scene or the drawn tiles. A tab that slept through such a change catches up at its next edit, which it refuses.
+
+## Drawing a tile
+- **Draw a tile** opens an editor for the selected cell, on a copy of the tile there. In a hole it starts from plain grass, in the palette whose colors could match the most border pixels. Ties go to summer, autumn, winter and then spring. **Draw from this** starts from the look that a card shows.
+- **Paint** by clicking or dragging, with one palette's 29 colors, or pick a color up from the drawing. The editor's own Undo takes back a stroke or a match of the borders. Changing the palette recolors the drawing, and isn't a step.
+- **Marks and warnings** are those that the finished tile's card would have. So a hole isn't stranded if the new tile could fill it, in a turn or swap that's ticked.
+- **Match the borders** gives each marked pixel the color that it touches, and changes no other. It leaves a pixel, and says why, if the palette lacks that color or two neighbors disagree at a corner.
+- **A name** has 1 to 24 characters (Unicode code points), once the spaces at its ends are dropped. A copy starts with its source's name, artist and terrain, and no swaps. It stays upright if its source is, and can have only the palettes that its source permits.
+- **Add and place** is one step of Undo, even if the tile clashes. Closing changes nothing, and asks first if there's a stroke to lose.
+
+A drawn tile is a tile like any other, except that the starters never use one. Its card says "Drawn here", and Browse all lists such tiles first, from the newest. They last through a reload and a change of scene, and other tabs get them.
+- **A drawn tile never changes, and no other takes its place.** Two drawn tiles with the same pixels and details are one tile. The details are the name, artist, terrain, palette, swaps and whether it's upright. An unchanged copy of a generated tile is a new tile.
+- **Delete,** on its sheet, is one step of Undo. It's refused, naming the cells, while the scene uses the tile.
+- **A browser holds up to 200.** Adding a tile or opening a file that would pass that is refused, and changes nothing.
+- **A file carries just the drawn tiles that its scene uses,** and opens with the same pixels in any browser. Opening it adds those that the browser lacks, in the same step of Undo.
 
 ## A damaged scene
 No part of a stored or opened scene is dropped without the page saying so.
 - **An entry that can't be used costs only that entry.** That's one with an unknown tile, a cell outside the scene, or a turn or palette that's unknown or that its tile doesn't permit, and also one with a field missing or of the wrong kind. Of several usable entries for one cell, the last stands. The page says how many it left out, and names the cells that are holes because of it.
-- **Stored text that isn't a scene** gives way to the first starter, and the page says so. The next save copies it to the key `scene.unread`.
+- **A damaged drawn tile costs only itself and its cells,** and is counted in the same notice. That's one that can't be read, or that no longer matches its id. A file's cells are filled from that file alone, even if the browser has a sound copy.
+- **Stored text that isn't a scene** gives way to the first starter, and the page says so. The next save copies it to the key `scene.unread`. It costs no drawn tile.
 - Both notices stay until they're dismissed. A sound scene brings none.
 - **A file that isn't a scene** is refused with a message, before any question, and changes nothing.
 
