@@ -100,7 +100,7 @@ fn draw_entry(tiles: [Frozen<Tile>], edit rng: Rng) -> Entry {
   var entry = Entry {
     column: one_of([0, 1, 2, 14, 15], edit rng),
     row: one_of([0, 1, 8], edit rng),
-    tile_id: tile.id,
+    tile_id: tile.id.text().to_int() else panic("a generated tile has a number"),
     turn: "unturned",
     palette: tile.palette.name,
   }
@@ -123,7 +123,7 @@ fn draw_entry(tiles: [Frozen<Tile>], edit rng: Rng) -> Entry {
 fn Entry.is_for(self, cell: Cell) -> Bool { @column == cell.column and @row == cell.row }
 
 fn Entry.look(self, tiles: [Frozen<Tile>]) -> Look? {
-  tile = try tiles.first_where(each => each.id == @tile_id)
+  tile = try tiles.first_where(each => each.id == :generated(@tile_id))
   Look.of(tile, try Turn.from_name(@turn), try Palette.from_name(@palette))
 }
 

@@ -12,7 +12,7 @@ import ./rules/offers { Filters, Offer }
 import ./rules/search { Candidate }
 import ./rules/shelves { shelve }
 import ./rules/survey
-import ./rules/tile { Artist, Terrain }
+import ./rules/tile { Artist, Terrain, TileId }
 import ./page { open_with }
 import ./screen { Face, name_of, title_of }
 
@@ -114,7 +114,7 @@ data Model {
   future: List<Scene> = [],
   selected: Cell? = none,
   filters: Filters = Filters {},
-  turned_to: Map<Int, Look> = Map(),  // By tile id, for each card whose arrows have been used.
+  turned_to: Map<TileId, Look> = Map(),  // By tile id, for each card whose arrows have been used.
 }
 
 fn Model.select(edit self, cell: Cell?) {

@@ -42,7 +42,7 @@ pub fn draw_library() -> List<Frozen<Tile>> {
 fn draw_tile(id: Int, design: Design, artist: Artist, edit rng: Rng) -> Tile {
   style = style_of(artist)
   Tile {
-    id,
+    id: :generated(id),
     name: design.name,
     artist,
     terrain: design.terrain,

@@ -59,7 +59,7 @@ test "each picture is kept in its plainest look" {
 test "the tiles haven't changed" {
   var sum: u32 = 0
   for tile in draw_library() {
-    sum = crc.crc32(sum, concat(["{tile.id}", tile.drawing.map(ink => u8(Int(ink)))]))
+    sum = crc.crc32(sum, concat(["{tile.id.text()}", tile.drawing.map(ink => u8(Int(ink)))]))
   }
 
   expect sum == 2489532636
@@ -72,8 +72,9 @@ const first_unpublished_id = 390
 // restored to, so it covers the colors and the permissions too. Don't update it lightly.
 test "whatever a saved scene can name still looks the same, and has the same title" {
   var sum: u32 = 0
-  for tile in draw_library().filter(each => each.id < first_unpublished_id) {
-    sum = crc.crc32(sum, "{tile.id} {tile.name} {tile.artist.label} {tile.terrain.label}")
+  for tile in draw_library()
+      .filter(each => each.id is :generated(id) and id < first_unpublished_id) {
+    sum = crc.crc32(sum, "{tile.id.text()} {tile.name} {tile.artist.label} {tile.terrain.label}")
     for turn in Turn.all {
       for palette in Palette.all {
         look = Look.of(tile, turn, palette) else continue

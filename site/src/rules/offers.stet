@@ -1,7 +1,7 @@
 // Filtering a search's candidates, and gathering them so that each tile is offered once.
 import ./look { Look }
 import ./search { Candidate, most_clashes, repeats_no_look }
-import ./tile { Artist, Terrain, Tile }
+import ./tile { Artist, Terrain, Tile, TileId }
 
 pub type Tolerance = Int where 0 <= it <= most_clashes
 
@@ -49,7 +49,7 @@ fn Filters.wants_terrain(self, terrain: Terrain) -> Bool {
 }
 
 // The ways that one tile fits, with the best first.
-pub data Offer { key tile_id: Int, ways: List<Candidate> }
+pub data Offer { key tile_id: TileId, ways: List<Candidate> }
 
 pub fn Offer.is_exact(self) -> Bool {
   claim result == (every way in @ways { way.clashes.size == 0 })
@@ -129,7 +129,7 @@ pub spec fn is_sound(offer: Offer, candidates: [Candidate], filters: Filters) ->
     and (if repeats_no_look(candidates) { repeats_no_look(offer.ways) })
 }
 
-fn by_tile(candidates: [Candidate], filters: Filters) -> Map<Int, List<Candidate>> {
+fn by_tile(candidates: [Candidate], filters: Filters) -> Map<TileId, List<Candidate>> {
   claim every tile_id, ways in result {
     ways.size > 0 and every way in ways {
       candidates.has(way) and filters.admits(way) and way.look.tile.id == tile_id
@@ -146,7 +146,7 @@ fn by_tile(candidates: [Candidate], filters: Filters) -> Map<Int, List<Candidate
     every _, ways in result { repeats_no_look(ways) }
   }
 
-  var groups = Map<Int, List<Candidate>>()
+  var groups = Map<TileId, List<Candidate>>()
   for at, found in candidates {
     invariant every _, ways in groups {
       every way in ways { candidates[..at].has(way) }
@@ -184,7 +184,7 @@ pub data FacetCounts { artists: List<Int>, terrains: List<Int> }
 
 pub fn facet_counts(candidates: [Candidate], filters: Filters) -> FacetCounts {
   unfaceted = Filters { ..filters, artists: [], terrains: [] }
-  var tiles = Map<Int, Frozen<Tile>>()
+  var tiles = Map<TileId, Frozen<Tile>>()
   for found in candidates {
     if unfaceted.admits(found) { tiles[found.look.tile.id] = found.look.tile }
   }

@@ -17,7 +17,7 @@ fn found() -> List<Candidate> {
 // Each offer's tile, and how many pixels are off in each of its ways.
 fn listed(filters: Filters) -> List<Text> {
   offers(found(), filters)
-    .map(offer => "{offer.tile_id}: {offer.ways.map(way => "{way.clashes.size}").join(" ")}")
+    .map(offer => "{offer.tile_id.text()}: {offer.ways.map(way => "{way.clashes.size}").join(" ")}")
 }
 
 test "the closest come first, and an exact tile's near ways are left out" {
@@ -95,7 +95,8 @@ test "of fits that are equally close, the safest come first, and then those in t
     way_of(2, :summer, [:east]),
     way_of(3, :summer, [:east, :west]),
   ]
-  expect offers(ranked.reversed(), Filters {}).map(offer => offer.tile_id) == [0, 1, 2, 3]
+  expect offers(ranked.reversed(), Filters {}).map(offer => offer.tile_id.text())
+    == ["0", "1", "2", "3"]
 
   ways = [way_of(0, :summer, []), way_of(0, :winter, []), way_of(0, :autumn, [:east])]
   expect offers(ways.reversed(), Filters {})[0].ways == ways[..]

@@ -17,7 +17,16 @@ pub fn dotted(
   var drawing: Drawing = [ground; 256]
   for (x, y) in dots { drawing[y * 16 + x] = :red }
   name = "Sample {id}"
-  Frozen.of(Tile { id, name, artist, terrain, drawing, palette: :summer, swaps, is_upright })
+  Frozen.of(Tile {
+    id: :generated(id),
+    name,
+    artist,
+    terrain,
+    drawing,
+    palette: :summer,
+    swaps,
+    is_upright,
+  })
 }
 
 pub fn as_drawn(tile: Frozen<Tile>) -> Look {

@@ -3,13 +3,30 @@ import json { Json }
 import ./look { Look }
 import ./palette { Palette }
 import ./scene { Cell, Column, Row, Scene, all_cells, all_cells_has_each_once }
-import ./tile { Tile }
+import ./tile { Tile, TileId }
 import ./turn { Turn }
 
-data Placement { column: Column, row: Row, tile_id: Int, turn: Turn, palette: Palette }
+// It has one of the two ids.
+data Placement {
+  column: Column,
+  row: Row,
+  tile_id: Int? = none,
+  drawn_id: Text? = none,
+  turn: Turn,
+  palette: Palette,
+}
+
 Placement is Json
 
 fn Placement.cell(self) -> Cell { Cell { column: @column, row: @row } }
+
+fn Placement.id(self) -> TileId? {
+  match (@tile_id, @drawn_id) {
+    (some(number), none) => :generated(number)
+    (none, some(digest)) => :drawn(digest)
+    else => none
+  }
+}
 
 // What the page writes.
 data Document { placements: List<Placement> }
@@ -68,7 +85,8 @@ fn placement_of(look: Look, cell: Cell) -> Placement {
   Placement {
     column: cell.column,
     row: cell.row,
-    tile_id: look.tile.id,
+    tile_id: if look.tile.id is :generated(number) { number } else { none },
+    drawn_id: if look.tile.id is :drawn(digest) { digest } else { none },
     turn: look.turn,
     palette: look.palette,
   }
@@ -145,18 +163,19 @@ pub fn Saved.restore(self, tiles: [Frozen<Tile>]) -> Restored {
 }
 
 fn Placement.look(self, tiles: [Frozen<Tile>]) -> Look? {
-  Look.of(try tiles.first_where(tile => tile.id == @tile_id), @turn, @palette)
+  id = try @id()
+  Look.of(try tiles.first_where(tile => tile.id == id), @turn, @palette)
 }
 
 spec fn is_usable(placed: Placement, tiles: [Frozen<Tile>]) -> Bool {
   tiles.all_distinct(tile => tile.id) and any tile in tiles {
-    tile.id == placed.tile_id and tile.permits(placed.turn, placed.palette)
+    placed.id() == tile.id and tile.permits(placed.turn, placed.palette)
   }
 }
 
 spec fn shows(scene: Scene, placed: Placement) -> Bool {
   scene.at(Cell { column: placed.column, row: placed.row }) is some(look)
-    and look.tile.id == placed.tile_id
+    and placed.id() == look.tile.id
     and look.turn == placed.turn
     and look.palette == placed.palette
 }

@@ -27,8 +27,19 @@ pub table Terrain | label: Str {
 // The inks go row by row, from the top left.
 pub type Drawing = [Ink; pixel_count]
 
+// A generated tile has a number. One that's drawn in the page has a digest of all that it is, so
+// its id means the same in every browser.
+pub type TileId = generated(Int) | drawn(Text)
+
+pub fn TileId.text(self) -> Text {
+  match self {
+    :generated(number) => "{number}"
+    :drawn(digest) => digest
+  }
+}
+
 pub data Tile {
-  id: Int,
+  id: TileId,
   name: Text,
   artist: Artist,
   terrain: Terrain,
@@ -37,6 +48,8 @@ pub data Tile {
   swaps: List<Palette>,  // The others that it may be recolored to.
   is_upright: Bool,
 }
+
+pub fn Tile.is_drawn(self) -> Bool { @id is :drawn(_) }
 
 pub fn Tile.permits(self, turn: Turn, palette: Palette) -> Bool {
   claim if @is_upright and turn != :unturned { not result }

@@ -4,7 +4,7 @@ import ../rules/offers { Filters, Offer }
 import ../rules/scene { Cell }
 import ../rules/search { Candidate }
 import ../rules/shelves { shelve }
-import ../rules/tile { Artist, Terrain }
+import ../rules/tile { Artist, Terrain, TileId }
 import ../rules/survey
 import ./library
 import ./work
@@ -22,10 +22,10 @@ pub var selected: Cell? = if work.scene.is_hole(opening_cell) {
 pub var filters = Filters {}
 
 // The look that each card has been stepped to, by its tile's id.
-var chosen_looks = Map<Int, Look>()
+var chosen_looks = Map<TileId, Look>()
 
 // The id of the tile whose card has the pointer or the focus.
-var pointed_at: Int? = none
+var pointed_at: TileId? = none
 
 live candidates = if @selected is some(cell) {
   search.search(library.looks, work.scene, cell)
@@ -55,7 +55,7 @@ pub live placed: Candidate? = if @selected is some(cell) and work.scene.at(cell)
   none
 }
 
-pub fn point_at(tile_id: Int?) { @pointed_at = tile_id }
+pub fn point_at(tile_id: TileId?) { @pointed_at = tile_id }
 
 // The preview ends, or after an undo it would look as if the tile were still there.
 pub fn place(cell: Cell, look: Look) {

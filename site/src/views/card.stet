@@ -39,7 +39,7 @@ pub view Card(offer: Offer) {
       view room() { <EveryWording offer={offer}/> }
       <small class="treatment">{words.treatment(@way.look)}</small>
       if finder.selected is some(cell) {
-        <div id="cautions-{offer.tile_id}"><Cautions way={@way} cell={cell}/></div>
+        <div id="cautions-{offer.tile_id.text()}"><Cautions way={@way} cell={cell}/></div>
       }
     </Steady>
     if offer.ways.size > 1 { <Stepper offer={offer} number={@number}/> }
@@ -51,7 +51,7 @@ view Fitting(way: Candidate, cell: Cell) {
     type="button"
     class="plain pick"
     aria-label="Place {words.title(way.look)}"
-    aria-describedby="cautions-{way.look.tile.id}"
+    aria-describedby="cautions-{way.look.tile.id.text()}"
     on.click={finder.place(cell, way.look)}
   >
     <InPlace cell={cell} margin={2}><Trial way={way} cell={cell}/></InPlace>
