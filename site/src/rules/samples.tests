@@ -1,4 +1,5 @@
 // Small hand-made tiles for the tests of the rules.
+import ./drawn { sealed }
 import ./look { Look }
 import ./palette { Ink, Palette }
 import ./scene { Cell, Scene }
@@ -41,3 +42,6 @@ pub fn scene_with(placed: [(Int, Int, Frozen<Tile>)]) -> Scene {
   for (column, row, tile) in placed { scene.put(Cell { column, row }, as_drawn(tile)) }
   scene
 }
+
+// A drawn tile of plain grass. Each number gives another.
+pub fn numbered(number: Int) -> Frozen<Tile> { Frozen.of(sealed(dotted([], id: number))) }

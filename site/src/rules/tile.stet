@@ -1,4 +1,5 @@
 // A tile as its artist drew it, with what they allow to be done to it.
+import json { Json }
 import ./palette { Ink, Palette }
 import ./picture { pixel_count }
 import ./turn { Turn }
@@ -48,6 +49,8 @@ pub data Tile {
   swaps: List<Palette>,  // The others that it may be recolored to.
   is_upright: Bool,
 }
+
+pub Tile is Json
 
 pub fn Tile.is_drawn(self) -> Bool { @id is :drawn(_) }
 
