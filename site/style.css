@@ -8,6 +8,7 @@
   --hole: #1d1a2b;
   --exact: #8fe08a;
   --stranded: #ffc247;
+  --drawn: #bfb2ff;
 
   /* No palette has this color, so a mark can't be mistaken for part of a tile. */
   --clash: #ff1fb4;

@@ -179,3 +179,13 @@ test "however stored text that isn't a scene arrives, the page says so and keeps
   tab.click("Place Stream by Ines")
   expect contents(tab, "H6") == "Stream by Ines" and tab.stored(:local, "scene.unread") == text
 }
+
+test "opening the scene that's showing saves it over damage that cost no cell" {
+  set_time_limit(120s)
+  sound = stored_text(open_lane_scene())
+  tab = open_with_text(sound.replace("}]}", "},null]}"))
+  choose_file(tab, sound)
+  tab.click("Replace")
+  tab.reload()
+  expect notices(tab) == []
+}

@@ -2,7 +2,9 @@
 import codec
 import test_tabs { BrowserTab, css, open_blank_tab, open_tab, role }
 import ./rules/saved { Saved }
+import ./rules/saved_tiles { SavedTiles }
 import ./rules/scene { Scene }
+import ./rules/tile { Tile }
 
 // Opens the page with `scene` as the one that was saved.
 pub fn open_with(scene: Scene) -> BrowserTab { open_with_text(Saved.of(scene).text()) }
@@ -10,6 +12,15 @@ pub fn open_with(scene: Scene) -> BrowserTab { open_with_text(Saved.of(scene).te
 pub fn open_with_text(stored: Str) -> BrowserTab {
   tab = open_blank_tab()
   tab.store(:local, "scene", stored)
+  tab.visit("/")
+  tab
+}
+
+// Opens the page in a browser that holds some drawn tiles too.
+pub fn open_with_drawn(scene: Scene, tiles: [Frozen<Tile>], browser: Str = "drawn") -> BrowserTab {
+  tab = open_blank_tab(browser: browser)
+  tab.store(:local, "drawn", SavedTiles { tiles }.text())
+  tab.store(:local, "scene", Saved.of(scene).text())
   tab.visit("/")
   tab
 }
@@ -40,6 +51,15 @@ pub fn stored_text(tab: BrowserTab) -> Text {
 
 pub fn notices(tab: BrowserTab) -> List<Text> {
   tab.texts(css(".toast")).map(text => text.replace(" ×", ""))
+}
+
+// The line under the scene.
+pub fn progress(tab: BrowserTab) -> Text { tab.texts(css(".progress p")).join("") }
+
+// The page gives this while the selected cell has a neighbor.
+pub fn library_size(tab: BrowserTab) -> Int {
+  line = tab.texts(css("#results header p")).join("")
+  line.cut(' ').0.to_int() else panic("no size is shown")
 }
 
 // The button of a cell such as "H6".

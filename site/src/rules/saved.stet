@@ -33,7 +33,7 @@ data Document { placements: List<Placement> }
 Document is Json { is_saved = true }
 
 // `illegible` has an item for each entry that isn't a placement: its cell, if it names one.
-pub type Saved { placements: List<Placement>, illegible: List<Cell?> = [] }
+pub type Saved { placements: List<Placement>, pub readonly illegible: List<Cell?> = [] }
 
 // A slot asks for this, though the page reads and writes by the two functions below.
 pub Saved is Json { skip illegible }

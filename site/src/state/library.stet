@@ -1,6 +1,8 @@
-// The library is generated when the page opens, and never changes.
-import ../art/collective
+// The drawn tiles, from the newest, and then the generated ones.
 import ../rules/look { all_looks }
+import ./generated
+import ./store
 
-pub live tiles = collective.draw_library()
-pub live looks = all_looks(@tiles)
+live newest_first = store.drawn.tiles.reversed()
+pub live tiles = @newest_first + generated.tiles
+pub live looks = all_looks(@newest_first) + generated.looks

@@ -1,45 +1,34 @@
-// The scene that's being worked on. Each change is saved at once, and can be undone.
-import storage
-import extra/undo
+// The scene that's being worked on, and the drawn tiles. Each change is saved at once, and can be
+// undone.
 import widgets/dialog
 import widgets/toasts
 import ../rules/fill
 import ../art/bitmap { Bitmap }
 import ../art/starters { Starter }
+import ../rules/drawn { Drawn, InUse }
 import ../rules/look { Look }
 import ../rules/saved { Restored, Saved }
+import ../rules/saved_tiles { RestoredTiles, SavedTiles }
 import ../rules/scene { Cell, Scene }
 import ../rules/survey
+import ../rules/tile { Tile }
+import ./generated
 import ./library
+import ./store { Version, first_starter, undo_steps }
 
-const undo_steps = 200
-const first_starter = Starter.harbor
 const until_dismissed = 0s
 
-var history = undo.History<Saved>.new(max_steps: undo_steps)
-
-// Undo mustn't erase what another tab has done, so a change from there clears the history.
-live slot = storage.slot(
-  "scene",
-  Saved.of(first_starter.lay(library.looks)),
-  from_text: Saved.read,
-  to_text: Saved.text,
-  on.outside_change: @history.clear(),
-)
-
-live restored = @slot.value.restore(library.tiles)
+live restored = store.saved_scene.restore(library.tiles)
 pub live scene = @restored.scene
 pub live scene_url = Bitmap.of_scene(@scene).url()
 pub live misfits = survey.misfits(@scene)
 pub live is_finished = survey.is_finished(@scene)
 pub live dead_holes = survey.dead_holes(library.looks, @scene)
-pub live can_undo = @history.can_undo()
-pub live can_redo = @history.can_redo()
 
 task report_unreadable_scene {
-  restart on @slot.is_unreadable
+  restart on store.is_unreadable
 
-  if @slot.is_unreadable {
+  if store.is_unreadable {
     notice = "Couldn't read the saved scene, so {first_starter.label} was opened instead."
     toasts.show(notice, kind: :warning, duration: until_dismissed)
   }
@@ -47,68 +36,59 @@ task report_unreadable_scene {
 
 // What this tab saves is always sound, so its own edits don't repeat the notice.
 task report_damaged_scene {
-  restart on @slot.value
+  restart on store.saved_scene, store.restored_tiles
 
-  report_left_out(@restored, "the saved scene")
+  report_left_out(@restored, store.restored_tiles, "the saved scene")
 }
 
-fn report_left_out(opened: Restored, source: Str) {
-  if opened.left_out == 0 { return }
-  var notice = "Left out {opened.left_out.with_noun("entry", "entries")} of {source}."
+fn report_left_out(opened: Restored, tiles: RestoredTiles, source: Str) {
+  var sentences = List<Text>()
+  if tiles.left_out() > 0 {
+    count = tiles.left_out().with_noun("drawn tile", "drawn tiles")
+    sentences.push("Left out {count} that couldn't be used.")
+  }
+
+  if opened.left_out > 0 {
+    sentences.push("Left out {opened.left_out.with_noun("entry", "entries")} of {source}.")
+  }
+
   if not opened.holes.is_empty() {
     holes = if opened.holes.size == 1 { "a hole" } else { "holes" }
-    notice.add(" That leaves {holes} at {opened.holes.map(hole => hole.name()).join(", ")}.")
+    sentences.push("That leaves {holes} at {names_of(opened.holes)}.")
   }
 
-  toasts.show(notice, kind: :warning, duration: until_dismissed)
+  if sentences.is_empty() { return }
+  toasts.show(sentences.join(" "), kind: :warning, duration: until_dismissed)
 }
+
+fn names_of(cells: [Cell]) -> Text { cells.map(cell => cell.name()).join(", ") }
 
 // Putting none lifts out the cell's tile.
-pub fn put(cell: Cell, look: Look?) { _ = change_to(@scene.after_putting(cell, look)) }
+pub fn put(cell: Cell, look: Look?) { _ = change_to(@scene.after_putting(cell, look), store.drawn) }
+
+fn current_version() -> Version { Version { scene: Saved.of(@scene), drawn: store.drawn } }
 
 // Returns false if another tab got there first.
-fn change_to(next: Scene) -> Bool {
-  if next == @scene { return true }
-  before = Saved.of(@scene)
-  if not save(Saved.of(next)) { return false }
-  @history.record(before)
-  true
+fn change_to(next: Scene, drawn: Drawn) -> Bool {
+  if next == @scene and drawn == store.drawn { return true }
+  store.step(current_version(), Version { scene: Saved.of(next), drawn })
 }
 
-pub fn step_back() {
-  var version = copy @slot.value
-  if @history.undo(edit version) { _ = save(version) }
-}
-
-pub fn step_forward() {
-  var version = copy @slot.value
-  if @history.redo(edit version) { _ = save(version) }
-}
-
-// A tab that was frozen may have missed another's save. What was chosen for the old scene may not
-// fit the new one, so this then saves nothing, and returns false.
-fn save(next: Saved) -> Bool {
-  (shown, was_unreadable) = (copy @slot.value, @slot.is_unreadable)
-
-  // To `change`, text that can't be read looks just like the first starter.
-  @slot.read_again()
-  is_saved = @slot.is_unreadable == was_unreadable and @slot.change(stored => {
-    if stored != shown { return false }
-    stored = next
-    true
-  })
-
-  if not is_saved {
-    toasts.show("Another tab has changed the scene, so that wasn't done.", kind: :warning)
+// Returns false if it wasn't deleted.
+pub fn delete(tile: Frozen<Tile>) -> Bool {
+  remaining = store.drawn.after_deleting(tile, @scene) catch InUse(refusal) {
+    notice = "{tile.name} can't be deleted while the scene uses it at {names_of(refusal.cells)}."
+    toasts.show(notice, kind: :error)
+    return false
   }
 
-  is_saved
+  change_to(copy @scene, remaining)
 }
 
 pub fn fill_holes() {
   before = @scene.holes().size
   filled = fill.fill(library.looks, @scene, Random.below(1 << 30))
-  if not change_to(filled) { return }
+  if not change_to(filled, store.drawn) { return }
   left = filled.holes().size
   done = "Filled {(before - left).with_noun("hole", "holes")}"
   if left == 0 {
@@ -120,7 +100,7 @@ pub fn fill_holes() {
 
 // With no starter, this opens an empty scene. Returns false if it wasn't opened.
 pub fn start_over(starter: Starter?) -> Bool {
-  await replace_with(starter?.lay(library.looks) else Scene())
+  await replace_with(starter.map(chosen => generated.lay(chosen)) else Scene())
 }
 
 // Returns false if it wasn't opened.
@@ -133,7 +113,7 @@ pub fn open_file(file: File) -> Bool {
 
   opened = found.restore(library.tiles)
   if not await replace_with(opened.scene) { return false }
-  report_left_out(opened, "the file")
+  report_left_out(opened, SavedTiles {}.restore(), "the file")
   true
 }
 
@@ -148,11 +128,11 @@ fn replace_with(next: Scene) -> Bool {
   }
 
   // Even if it's showing already, what's stored may be damaged, or another tab's.
-  if next == @scene { save(Saved.of(next)) } else { change_to(next) }
+  if next == @scene { store.save(current_version()) } else { change_to(next, store.drawn) }
 }
 
 fn has_own_work() -> Bool {
-  @scene != Scene() and Starter.all.all(starter => starter.lay(library.looks) != @scene)
+  @scene != Scene() and Starter.all.all(starter => generated.lay(starter) != @scene)
 }
 
 pub fn download(scale: Int) {

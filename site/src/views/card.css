@@ -6,9 +6,10 @@
 /* A click anywhere on the card picks it, apart from on its stepper. */
 .pick::after { content: ""; position: absolute; inset: 0; }
 .placed { position: absolute; top: -8px; left: 50%; translate: -50%; padding: 0 6px; border-radius: 4px; background: var(--foreground); color: var(--background); font-size: 0.7rem; font-weight: 700; line-height: 15px; }
-.name { margin-top: 5px; font-size: 0.8125rem; font-weight: 600; }
+.name { margin-top: 5px; font-size: 0.8125rem; font-weight: 600; overflow-wrap: anywhere; }
 small { display: block; color: var(--muted-foreground); font-size: 0.72rem; line-height: 1.25; }
 .artist { color: var(--foreground); }
+.drawn-here { color: var(--drawn); font-weight: 600; }
 .off, .strands { margin-top: 3px; font-weight: 600; }
 .off { color: var(--clash-text); }
 .strands { color: var(--stranded); }

@@ -35,6 +35,7 @@ pub view Card(offer: Offer) {
     }
     <span class="name">{@way.look.tile.name}</span>
     <small class="artist">{@way.look.tile.artist.label}</small>
+    if @way.look.tile.is_drawn() { <small class="drawn-here">"Drawn here"</small> }
     <Steady>
       view room() { <EveryWording offer={offer}/> }
       <small class="treatment">{words.treatment(@way.look)}</small>

@@ -2,6 +2,7 @@
 import widgets/dialog
 import widgets/shortcuts { Command }
 import ../state/finder
+import ../state/store
 import ../state/work
 
 type Deed = next_hole | go_to_tiles | lift_out | browse | undo | redo | help
@@ -28,8 +29,8 @@ pub fn press(event: KeyEvent) {
     :go_to_tiles => go_to_tiles()
     :lift_out => if finder.selected is some(cell) { work.put(cell, none) }
     :browse => finder.select(none)
-    :undo => work.step_back()
-    :redo => work.step_forward()
+    :undo => store.step_back()
+    :redo => store.step_forward()
     :help => show_help()
   }
 }

@@ -2,7 +2,7 @@
 header { display: flex; align-items: start; gap: 1rem; }
 .portrait { flex: none; width: 96px; }
 .about { flex: 1; }
-h2 { margin: 0; }
+h2 { margin: 0; overflow-wrap: anywhere; }
 h3 { margin: 1rem 0 0.5rem; font-size: 0.9rem; }
 p { margin: 0.2rem 0 0; font-size: 0.8125rem; }
 .looks { display: grid; grid-template-columns: repeat(8, minmax(0, 48px)); gap: 6px; margin: 0; }

@@ -8,6 +8,7 @@ import ../rules/survey { holes_joined_by }
 import ../rules/tile { Tile }
 import ../state/finder
 import ../state/library
+import ../state/store
 import ../state/work
 import ./pictures { InPlace, TileImage, Trial }
 import ./steady { Overlaid, Steady }
@@ -16,6 +17,13 @@ import ./words
 var opened: Look? = none
 
 pub fn open(look: Look) { @opened = look }
+
+// Another tab may delete the tile, and then it mustn't be placed from here.
+task close_if_deleted {
+  restart on store.drawn
+
+  if @opened is some(look) and not library.tiles.has(look.tile) { @opened = none }
+}
 
 pub view TileSheet() {
   look = @opened else return
@@ -41,6 +49,13 @@ pub view TileSheet() {
     </header>
     <AllLooks chosen={look}/>
     <Holes look={look}/>
+    if look.tile.is_drawn() {
+      <footer>
+        <button type="button" class="danger" on.click={if work.delete(look.tile) { @opened = none }}>
+          <Icon name={icons.trash_2}/>"Delete"
+        </button>
+      </footer>
+    }
   </dialog.Dialog>
 }
 

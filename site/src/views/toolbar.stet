@@ -3,6 +3,7 @@ import uploads
 import widgets/menus
 import ../art/starters { Starter }
 import ../state/finder
+import ../state/store
 import ../state/work
 import ./keys
 
@@ -13,8 +14,8 @@ pub view Toolbar() {
       class="ghost icon"
       aria-label="Undo"
       data-tip="Undo"
-      disabled={not work.can_undo}
-      on.click={work.step_back()}
+      disabled={not store.can_undo}
+      on.click={store.step_back()}
     >
       <Icon name={icons.undo_2}/>
     </button>
@@ -23,8 +24,8 @@ pub view Toolbar() {
       class="ghost icon"
       aria-label="Redo"
       data-tip="Redo"
-      disabled={not work.can_redo}
-      on.click={work.step_forward()}
+      disabled={not store.can_redo}
+      on.click={store.step_forward()}
     >
       <Icon name={icons.redo_2}/>
     </button>
