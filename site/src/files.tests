@@ -3,8 +3,8 @@ import random
 import test_tabs { BrowserTab, css, open_tab, wait }
 import ./art/collective
 import ./page {
-  cell, choose, choose_file, contents, marks, notices, open_lane_scene, open_with, png_of,
-  stored_text,
+  cell, choose, choose_file, contents, download, marks, notices, open_lane_scene, open_with,
+  picture, stored_text,
 }
 import ./rules/look { all_looks }
 import ./rules/saved { Saved }
@@ -14,13 +14,6 @@ with test_tabs
 
 const question = "Replace your scene?"
 const refusal = "That file couldn't be read as a scene, so it wasn't opened."
-
-fn download(tab: BrowserTab, item: Str = "Save to a file") -> List<u8> {
-  choose(tab, item)
-  tab.downloads().last()?.body else panic("nothing was downloaded")
-}
-
-fn picture(tab: BrowserTab) -> List<u8> { png_of(tab, "#scene-image") }
 
 fn road_end_file() -> List<u8> {
   tab = open_tab("/", browser: "road end")

@@ -45,6 +45,13 @@ pub fn choose_file(tab: BrowserTab, body: [u8]) {
   tab.type(css("input[type=file]"), "scene.json")
 }
 
+pub fn download(tab: BrowserTab, item: Str = "Save to a file") -> List<u8> {
+  choose(tab, item)
+  tab.downloads().last()?.body else panic("nothing was downloaded")
+}
+
+pub fn picture(tab: BrowserTab) -> List<u8> { png_of(tab, "#scene-image") }
+
 pub fn stored_text(tab: BrowserTab) -> Text {
   tab.stored(:local, "scene") else panic("no scene is stored")
 }

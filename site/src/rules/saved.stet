@@ -2,6 +2,7 @@
 import json { Json }
 import ./look { Look }
 import ./palette { Palette }
+import ./saved_tiles { RestoredTiles, SavedTiles }
 import ./scene { Cell, Column, Row, Scene, all_cells, all_cells_has_each_once }
 import ./tile { Tile, TileId }
 import ./turn { Turn }
@@ -28,25 +29,48 @@ fn Placement.id(self) -> TileId? {
   }
 }
 
-// What the page writes.
-data Document { placements: List<Placement> }
+// What the page writes. Only a file has `drawn`, since the browser stores those tiles apart.
+data Document { placements: List<Placement>, drawn: List<Frozen<Tile>>? = none }
 Document is Json { is_saved = true }
 
 // `illegible` has an item for each entry that isn't a placement: its cell, if it names one.
-pub type Saved { placements: List<Placement>, pub readonly illegible: List<Cell?> = [] }
+pub type Saved {
+  placements: List<Placement>,
+  pub readonly illegible: List<Cell?> = [],
+  carried: SavedTiles = SavedTiles {},
+}
 
 // A slot asks for this, though the page reads and writes by the two functions below.
-pub Saved is Json { skip illegible }
+pub Saved is Json {
+  skip illegible
+  skip carried
+}
 
 pub fn Saved.text(self) -> Text { json.encode(Document { placements: @placements }) }
+
+pub fn file_text(scene: Scene) -> Text {
+  used = drawn_tiles_in(scene)
+  drawn = if used.is_empty() { none } else { some(used) }
+  json.encode(Document { placements: Saved.of(scene).placements, drawn })
+}
+
+fn drawn_tiles_in(scene: Scene) -> List<Frozen<Tile>> {
+  var used = List<Frozen<Tile>>()
+  for cell in all_cells {
+    look = scene.at(cell) else continue
+    if look.tile.is_drawn() and not used.has(look.tile) { used.push(look.tile) }
+  }
+
+  used
+}
 
 // Returns none if the text isn't a scene at all.
 pub fn Saved.read(text: Str) -> Saved? {
   document = json.try_decode<Document>(text) else return salvage(text)
-  Saved { placements: document.placements }
+  Saved { placements: document.placements, carried: SavedTiles { tiles: document.drawn else [] } }
 }
 
-data Entries is Json { placements: List<json.RawJson> }
+data Entries is Json { placements: List<json.RawJson>, drawn: json.RawJson? = none }
 data Position is Json { column: Int, row: Int }
 
 fn Position.cell(self) -> Cell? {
@@ -55,12 +79,14 @@ fn Position.cell(self) -> Cell? {
 
 // Reads an entry at a time, so that a damaged one doesn't cost the rest.
 fn salvage(text: Str) -> Saved? {
-  entries = (try json.try_decode<Entries>(text)).placements
+  parts = try json.try_decode<Entries>(text)
+  entries = parts.placements
 
   // A list in which nothing has a position is a list of something else.
   if not entries.is_empty() and entries.all(entry => position_in(entry) is none) { return none }
 
   var saved = Saved { placements: [] }
+  if parts.drawn is some(list) { saved.carried = SavedTiles.salvage(list) }
   for entry in entries {
     if json.try_decode<Placement>(entry.text()) is some(placed) {
       saved.placements.push(placed)
@@ -160,6 +186,14 @@ pub fn Saved.restore(self, tiles: [Frozen<Tile>]) -> Restored {
 
   holes = scene.holes().filter(hole => left_out.has(hole))
   Restored { scene, left_out: left_out.size, holes }
+}
+
+pub data Opened { restored: Restored, carried: RestoredTiles }
+
+// A file is opened from its own tiles and the generated ones, so it's the same in every browser.
+pub fn Saved.open(self, generated: [Frozen<Tile>]) -> Opened {
+  carried = @carried.restore()
+  Opened { restored: @restore(carried.drawn.tiles + generated), carried }
 }
 
 fn Placement.look(self, tiles: [Frozen<Tile>]) -> Look? {

@@ -1,4 +1,4 @@
-import ./samples { dotted, scene_with }
+import ./samples { dotted, numbered, scene_with }
 
 test "a scene comes back as it was saved" (placed: List<(Cell, Turn, Palette)>) {
   tile = dotted([(2, 0)], id: 7, swaps: Palette.all)
@@ -48,4 +48,31 @@ test "an entry of any wrong shape costs only itself, and its cell is named if it
 test "wherever a scene's text is cut short, it isn't taken for a smaller scene" {
   text = Saved.of(scene_with([(0, 0, dotted([])), (1, 0, dotted([]))])).text()
   for size in 0..text.size { expect Saved.read(text.first_bytes(size)) is none }
+}
+
+test "a file carries each drawn tile of its scene once, and is as it was before if there are none" {
+  plain = scene_with([(0, 0, dotted([]))])
+  expect file_text(plain) == "\{\"placements\":[{in_a1}]}"
+
+  (first, second) = (numbered(1), numbered(2))
+  scene = scene_with([(0, 0, dotted([])), (1, 0, first), (2, 0, second), (3, 0, first)])
+  opened = Saved.read(file_text(scene))?.open([dotted([])]) else panic("it wasn't read")
+  expect opened.restored == Restored { scene, left_out: 0, holes: [] }
+  expect opened.carried.drawn.tiles == [first, second] and opened.carried.left_out() == 0
+  expect file_text(scene).split_text("Sample 1").size == 2
+}
+
+test "damage to a file's drawn tile costs its cells, and damage to an entry doesn't cost its tile" {
+  (first, second) = (numbered(1), numbered(2))
+  text = file_text(scene_with([(0, 0, first), (1, 0, second), (2, 0, first)]))
+  (sound, damaged, holes, kept) = each(
+    (`"Sample 1"`, `"Sample 3"`, "A1 C1", 1),
+    (`"Sample 1"`, "null", "A1 C1", 1),
+    (`"drawn":[{"id"`, `"drawn":7,"other":[{"id"`, "A1 B1 C1", 0),
+    (`"column":1,`, `"column":1,"tile_id":0,`, "B1", 2),
+    (`"column":1,`, `"column":99,`, "", 2),
+  )
+  opened = Saved.read(text.replace(sound, damaged))?.open([dotted([])]) else panic("it wasn't read")
+  expect opened.restored.holes.map(hole => hole.name()).join(" ") == holes
+  expect opened.carried.drawn.tiles.size == kept and opened.carried.damaged == Int(kept < 2)
 }

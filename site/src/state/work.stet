@@ -5,10 +5,10 @@ import widgets/toasts
 import ../rules/fill
 import ../art/bitmap { Bitmap }
 import ../art/starters { Starter }
-import ../rules/drawn { Drawn, InUse }
+import ../rules/drawn { Drawn, InUse, most_drawn }
 import ../rules/look { Look }
-import ../rules/saved { Restored, Saved }
-import ../rules/saved_tiles { RestoredTiles, SavedTiles }
+import ../rules/saved { Restored, Saved, file_text }
+import ../rules/saved_tiles { RestoredTiles }
 import ../rules/scene { Cell, Scene }
 import ../rules/survey
 import ../rules/tile { Tile }
@@ -17,6 +17,7 @@ import ./library
 import ./store { Version, first_starter, undo_steps }
 
 const until_dismissed = 0s
+const no_room = "A browser holds up to {most_drawn} drawn tiles."
 
 live restored = store.saved_scene.restore(library.tiles)
 pub live scene = @restored.scene
@@ -68,9 +69,11 @@ pub fn put(cell: Cell, look: Look?) { _ = change_to(@scene.after_putting(cell, l
 
 fn current_version() -> Version { Version { scene: Saved.of(@scene), drawn: store.drawn } }
 
+fn is_showing(next: Scene, drawn: Drawn) -> Bool { next == @scene and drawn == store.drawn }
+
 // Returns false if another tab got there first.
 fn change_to(next: Scene, drawn: Drawn) -> Bool {
-  if next == @scene and drawn == store.drawn { return true }
+  if is_showing(next, drawn) { return true }
   store.step(current_version(), Version { scene: Saved.of(next), drawn })
 }
 
@@ -100,7 +103,7 @@ pub fn fill_holes() {
 
 // With no starter, this opens an empty scene. Returns false if it wasn't opened.
 pub fn start_over(starter: Starter?) -> Bool {
-  await replace_with(starter.map(chosen => generated.lay(chosen)) else Scene())
+  await replace_with(starter.map(chosen => generated.lay(chosen)) else Scene(), [])
 }
 
 // Returns false if it wasn't opened.
@@ -111,13 +114,20 @@ pub fn open_file(file: File) -> Bool {
     return false
   }
 
-  opened = found.restore(library.tiles)
-  if not await replace_with(opened.scene) { return false }
-  report_left_out(opened, SavedTiles {}.restore(), "the file")
+  opened = found.open(generated.tiles)
+  if opened.carried.surplus > 0 { return refuse_file() }
+  if not await replace_with(opened.restored.scene, opened.carried.drawn.tiles) { return false }
+  report_left_out(opened.restored, opened.carried, "the file")
   true
 }
 
-fn replace_with(next: Scene) -> Bool {
+fn refuse_file() -> Bool {
+  toasts.show("{no_room} That file would pass that, so it wasn't opened.", kind: :error)
+  false
+}
+
+fn replace_with(next: Scene, carried: [Frozen<Tile>]) -> Bool {
+  if store.drawn.after_adding(carried) is none { return refuse_file() }
   if has_own_work() {
     detail = "Only one scene is kept. Undo can bring yours back within {undo_steps} steps, "
       + "unless you close or reload the page, or change the scene in another tab. "
@@ -127,8 +137,11 @@ fn replace_with(next: Scene) -> Bool {
     }
   }
 
+  // Another tab may have drawn or deleted tiles while the question was open.
+  drawn = store.drawn.after_adding(carried) else return refuse_file()
+
   // Even if it's showing already, what's stored may be damaged, or another tab's.
-  if next == @scene { store.save(current_version()) } else { change_to(next, store.drawn) }
+  if is_showing(next, drawn) { store.save(current_version()) } else { change_to(next, drawn) }
 }
 
 fn has_own_work() -> Bool {
@@ -141,5 +154,5 @@ pub fn download(scale: Int) {
 }
 
 pub fn save_to_file() {
-  Files.download(Files.from_bytes("scene.json", "application/json", Saved.of(@scene).text()))
+  Files.download(Files.from_bytes("scene.json", "application/json", file_text(@scene)))
 }
