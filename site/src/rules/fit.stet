@@ -1,5 +1,5 @@
 // Whether a picture's borders continue its neighbors' colors.
-import ./picture { Offset, Picture, Pixel, Side, border_pixel, edge_of, last, opposite, tile_size }
+import ./picture { Color, Offset, Picture, Pixel, Side, border_pixel, edge_of, last, opposite, tile_size }
 import ./scene { Cell, Scene, columns, rows }
 
 // This is what it means for a pixel to disagree: it touches a pixel of another color in a placed
@@ -102,6 +102,17 @@ fn joins(picture: Picture, side: Side, neighbor: Picture) -> Bool {
 fn agrees_at(picture: Picture, side: Side, along: Offset, neighbor: Picture) -> Bool {
   across = border_pixel(opposite(side), along)
   picture[border_pixel(side, along).index()] == neighbor[across.index()]
+}
+
+// Returns the color of each neighbor's pixel that this one touches. A corner may touch two.
+pub fn colors_touching(scene: Scene, cell: Cell, pixel: Pixel) -> List<Color> {
+  Side.all.filter_map(side => color_touching(scene, cell, pixel, side))
+}
+
+fn color_touching(scene: Scene, cell: Cell, pixel: Pixel, side: Side) -> Color? {
+  along = if side is :north | :south { pixel.x } else { pixel.y }
+  if pixel != border_pixel(side, along) { return none }
+  (try scene.neighbor(cell, side)).picture[border_pixel(opposite(side), along).index()]
 }
 
 pub spec fn has_no_repeats(pixels: [Pixel]) -> Bool {

@@ -17,8 +17,12 @@ pub type Offset = Int where 0 <= it < tile_size
 pub data Pixel { x: Offset, y: Offset }
 
 pub fn Pixel.at(index: Int) -> Pixel { Pixel { x: index % tile_size, y: index / tile_size } }
+pub fn Pixel.inside(x: Int, y: Int) -> Pixel? { Pixel { x: try Offset.of(x), y: try Offset.of(y) } }
 pub fn Pixel.is_on_border(self) -> Bool { @x == 0 or @x == last or @y == 0 or @y == last }
 pub fn Pixel.index(self) -> Int { @y * tile_size + @x }
+
+// They go row by row, from the top left.
+pub const all_pixels: List<Pixel> = List.filled_by(pixel_count, index => Pixel.at(index))
 
 pub type Side = north | east | south | west
 

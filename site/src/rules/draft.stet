@@ -1,0 +1,115 @@
+// A tile while it's being drawn.
+import unicode
+import ./borders { best_palette }
+import ./drawn { is_name, sealed }
+import ./look { Look, looks_of }
+import ./palette { Ink, Palette }
+import ./picture { Pixel, pixel_count }
+import ./scene { Cell, Scene }
+import ./search { Candidate }
+import ./tile { Artist, Drawing, Terrain, Tile }
+
+// `swaps` may have the draft's own palette, so that a tick outlasts a look at that palette.
+pub type Draft {
+  pub drawing: Drawing,
+  pub name: Text,
+  pub artist: Artist,
+  pub terrain: Terrain,
+  pub readonly palette: Palette,
+  pub readonly swaps: List<Palette> = [],
+  pub readonly is_upright: Bool,
+  pub readonly source: Frozen<Tile>?,  // What it's a copy of.
+}
+
+// A copy of the tile in the cell, or plain grass for a hole.
+pub fn Draft.for_cell(scene: Scene, cell: Cell) -> Draft {
+  if scene.at(cell) is some(look) { return Draft.copy_of(look) }
+  Draft {
+    drawing: [:grass; pixel_count],
+    name: "",
+    artist: :bram,
+    terrain: :meadow,
+    palette: best_palette(scene, cell),
+    is_upright: false,
+    source: none,
+  }
+}
+
+// The copy is drawn in the look's turn and palette.
+pub fn Draft.copy_of(look: Look) -> Draft {
+  tile = look.tile
+  var drawing = tile.drawing
+  for index in 0..pixel_count {
+    drawing[index] = tile.drawing[look.turn.source(Pixel.at(index)).index()]
+  }
+
+  Draft {
+    drawing,
+    name: tile.name,
+    artist: tile.artist,
+    terrain: tile.terrain,
+    palette: look.palette,
+    is_upright: tile.is_upright,
+    source: tile,
+  }
+}
+
+pub fn Draft.must_be_upright(self) -> Bool { @source is some(tile) and tile.is_upright }
+
+pub fn Draft.may_have(self, palette: Palette) -> Bool {
+  tile = @source else return true
+  tile.permits(:unturned, palette)
+}
+
+pub fn Draft.set_upright(edit self, is_upright: Bool) {
+  @is_upright = is_upright or @must_be_upright()
+}
+
+pub fn Draft.set_palette(edit self, palette: Palette) {
+  if @may_have(palette) { @palette = palette }
+}
+
+pub fn Draft.set_swap(edit self, palette: Palette, is_permitted: Bool) {
+  @swaps.retain(other => other != palette)
+  if is_permitted and @may_have(palette) { @swaps.push(palette) }
+}
+
+// The draft as a tile, whether or not its name will do.
+fn Draft.look(self) -> Look {
+  tile = sealed(Tile {
+    id: :drawn(""),
+    name: unicode.trim(@name),
+    artist: @artist,
+    terrain: @terrain,
+    drawing: @drawing,
+    palette: @palette,
+    swaps: @swaps,
+    is_upright: @is_upright,
+  })
+
+  Look.of(Frozen.of(tile), :unturned, @palette) else panic("a tile may be used as it was drawn")
+}
+
+// Returns none if its name won't do.
+pub fn Draft.finished(self) -> Look? {
+  look = @look()
+  if is_name(look.tile.name) { look } else { none }
+}
+
+// What the finished tile's card would say. It will be in the library by then, so one of its own
+// looks may fill the hole beside it.
+pub fn Draft.judge(self, library: [Look], scene: Scene, cell: Cell) -> Candidate {
+  look = @look()
+  search.judge(looks_of(look.tile) + library, scene, cell, look)
+}
+
+// A quick drag is reported only now and then, so this paints the pixels in between too.
+pub fn Draft.paint_line(edit self, from: (Int, Int), to: (Int, Int), ink: Ink) {
+  (across, down) = (to.0 - from.0, to.1 - from.1)
+  steps = max(1, max(across.abs(), down.abs()))
+  for step in 0..=steps {
+    x = from.0 + (2 * across * step + steps).floor_div(2 * steps)
+    y = from.1 + (2 * down * step + steps).floor_div(2 * steps)
+    if Pixel.inside(x, y) is some(pixel) { @drawing[pixel.index()] = ink }
+  }
+}
