@@ -4,6 +4,7 @@ import widgets/dialog
 import widgets/toasts
 import widgets/tooltips
 import ./views/tile_sheet { TileSheet }
+import ./views/editor { Editor }
 import ./views/keys { Help }
 import ./views/toolbar { Toolbar }
 import ./views/board { Board }
@@ -42,6 +43,7 @@ view Page() {
     </main>
     <toasts.ToastList/>
     <TileSheet/>
+    <Editor/>
     <Help/>
     <dialog.ConfirmDialog/>
     <tooltips.Tooltips/>

@@ -12,7 +12,8 @@ pub const i6 = Cell { column: 8, row: 5 }
 
 pub fn generated(name: Str, artist: Artist) -> Frozen<Tile> {
   tiles = collective.draw_library()
-  tiles.first_where(tile => tile.name == name and tile.artist == artist) else panic("it isn't there")
+  tiles.first_where(tile => tile.name == name and tile.artist == artist)
+    else panic("it isn't there")
 }
 
 pub fn tuft() -> Frozen<Tile> {

@@ -90,10 +90,11 @@ fn Draft.look(self) -> Look {
   Look.of(Frozen.of(tile), :unturned, @palette) else panic("a tile may be used as it was drawn")
 }
 
+pub fn Draft.has_name(self) -> Bool { is_name(unicode.trim(@name)) }
+
 // Returns none if its name won't do.
 pub fn Draft.finished(self) -> Look? {
-  look = @look()
-  if is_name(look.tile.name) { look } else { none }
+  if @has_name() { @look() } else { none }
 }
 
 // What the finished tile's card would say. It will be in the library by then, so one of its own

@@ -1,5 +1,7 @@
 // Whether a picture's borders continue its neighbors' colors.
-import ./picture { Color, Offset, Picture, Pixel, Side, border_pixel, edge_of, last, opposite, tile_size }
+import ./picture {
+  Color, Offset, Picture, Pixel, Side, border_pixel, edge_of, last, opposite, tile_size,
+}
 import ./scene { Cell, Scene, columns, rows }
 
 // This is what it means for a pixel to disagree: it touches a pixel of another color in a placed

@@ -67,6 +67,16 @@ fn names_of(cells: [Cell]) -> Text { cells.map(cell => cell.name()).join(", ") }
 // Putting none lifts out the cell's tile.
 pub fn put(cell: Cell, look: Look?) { _ = change_to(@scene.after_putting(cell, look), store.drawn) }
 
+// Adds a drawn tile to the library and places it, as one step. Returns false if that's refused.
+pub fn add_and_put(cell: Cell, look: Look) -> Bool {
+  drawn = store.drawn.after_adding([look.tile]) else {
+    toasts.show("{no_room} Delete one to make room for this.", kind: :error)
+    return false
+  }
+
+  change_to(@scene.after_putting(cell, look), drawn)
+}
+
 fn current_version() -> Version { Version { scene: Saved.of(@scene), drawn: store.drawn } }
 
 fn is_showing(next: Scene, drawn: Drawn) -> Bool { next == @scene and drawn == store.drawn }

@@ -1,6 +1,9 @@
 // The library, narrowed to the selected cell.
+import icons { Icon }
+import ../rules/draft { Draft }
 import ../rules/offers { Filters, Offer }
 import ../rules/scene { Cell }
+import ../state/editor
 import ../state/finder
 import ../state/library
 import ../state/work
@@ -12,7 +15,16 @@ pub view Results() {
     <header>
       if finder.selected is some(cell) {
         <h2>"What fits {cell.name()}"</h2>
-        <p class="muted">{what_was_tried(cell)}</p>
+        <div class="subhead">
+          <p class="muted">{what_was_tried(cell)}</p>
+          <button
+            type="button"
+            class="small"
+            on.click={editor.open(cell, Draft.for_cell(work.scene, cell))}
+          >
+            <Icon name={icons.pencil}/>"Draw a tile"
+          </button>
+        </div>
       } else {
         <h2>"The whole library"</h2>
         <p class="muted">"Click a tile to see its looks, and where they fit."</p>

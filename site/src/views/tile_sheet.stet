@@ -51,7 +51,11 @@ pub view TileSheet() {
     <Holes look={look}/>
     if look.tile.is_drawn() {
       <footer>
-        <button type="button" class="danger" on.click={if work.delete(look.tile) { @opened = none }}>
+        <button
+          type="button"
+          class="danger"
+          on.click={if work.delete(look.tile) { @opened = none }}
+        >
           <Icon name={icons.trash_2}/>"Delete"
         </button>
       </footer>

@@ -1,5 +1,6 @@
 // The sentences that describe a look or a fit.
 import ../rules/look { Look }
+import ../rules/palette { Ink }
 import ../rules/scene { Cell }
 import ../rules/search { Candidate }
 
@@ -23,3 +24,8 @@ pub fn pixels_off(count: Int) -> Text { "{count.with_noun("pixel", "pixels")} of
 pub fn stranded(way: Candidate, cell: Cell) -> Text {
   way.dead_ends.filter_map(side => cell.beside(side)?.name()).join(" or ")
 }
+
+pub fn capitalized(word: Str) -> Text { "{word[..1].upper_ascii()}{word[1..]}" }
+
+// The ink grass_light is "Light grass".
+pub fn ink_label(ink: Ink) -> Text { capitalized(ink.name.split('_').list().reversed().join(" ")) }
