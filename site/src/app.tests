@@ -18,20 +18,22 @@ test "a gap in the road takes every lane but Bram's, which is too wide" {
 test "a card steps round the turns that fit, and an upright tile has none" {
   tab = open_tab("/")
   tab.click(cell("H3"))
-  expect tab.texts(css(".exact .offer"))[0] == "River bend Ines Turned halfway 1/2"
+  expect tab.texts(css(".exact .offer"))[0] == "River bend Ines Turned halfway 1/2 Draw from this"
   tab.click("Previous look of River bend by Ines")
-  expect tab.texts(css(".exact .offer"))[0] == "River bend Ines Mirrored, turned left 2/2"
+  expect tab.texts(css(".exact .offer"))[0]
+    == "River bend Ines Mirrored, turned left 2/2 Draw from this"
   tab.click("Next look of River bend by Ines")
-  expect tab.texts(css(".exact .offer"))[0] == "River bend Ines Turned halfway 1/2"
+  expect tab.texts(css(".exact .offer"))[0] == "River bend Ines Turned halfway 1/2 Draw from this"
 
   tab.click(cell("I6"))
-  expect tab.texts(css(".exact .offer")).has("Cottage Ines Upright")
+  expect tab.texts(css(".exact .offer")).has("Cottage Ines Upright Draw from this")
 }
 
 test "a lane that would run into the side of the river warns of that hole" {
   tab = open_tab("/")
   tab.click(cell("I6"))
-  expect tab.texts(css(".exact .offer")).has("Lane Ines Not turned Nothing would fit H6 1/4")
+  expect tab.texts(css(".exact .offer"))
+    .has("Lane Ines Not turned Nothing would fit H6 1/4 Draw from this")
 }
 
 test "the whole library can be browsed" {

@@ -34,7 +34,7 @@ test "a drawn tile is searched like any other, and can be deleted once it's lift
 
   tab.click("Lift out")
   expect crosses(tab) == 0
-  expect tab.texts(css(".exact .offer")) == ["Tuft Ines Drawn here Not turned"]
+  expect tab.texts(css(".exact .offer")) == ["Tuft Ines Drawn here Not turned Draw from this"]
   expect tab.texts(css(".near h3")) == ["Near fits 122"] and tab.count(css(".drawn-here")) == 1
   expect ["Ines 25", "Meadow 26"].all(facet => tab.texts(css(".choice")).has(facet))
 

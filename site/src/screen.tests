@@ -157,6 +157,7 @@ fn words_on(face: Face, scene: Scene, selected: Cell?) -> Text {
   }
 
   if face.way_count > 1 { words.push("{face.number + 1}/{face.way_count}") }
+  if selected is not none { words.push("Draw from this") }
   words.join(" ")
 }
 

@@ -1,8 +1,10 @@
 // One tile in the results. Its arrows step through the ways that it fits.
 import icons { Icon }
+import ../rules/draft { Draft }
 import ../rules/offers { Offer }
 import ../rules/scene { Cell }
 import ../rules/search { Candidate }
+import ../state/editor
 import ../state/finder
 import ../state/work
 import ./pictures { InPlace, TileImage, Trial }
@@ -44,6 +46,16 @@ pub view Card(offer: Offer) {
       }
     </Steady>
     if offer.ways.size > 1 { <Stepper offer={offer} number={@number}/> }
+    if finder.selected is some(cell) {
+      <button
+        type="button"
+        class="plain draw"
+        aria-label="Draw from this {words.title(@way.look)}"
+        on.click={editor.open(cell, Draft.copy_of(@way.look))}
+      >
+        "Draw from this"
+      </button>
+    }
   </li>
 }
 

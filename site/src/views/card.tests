@@ -19,7 +19,7 @@ test "a card's picture and warning follow its arrows, and start over at the next
 
   tab.click(cell("B5"))
   tab.click(cell("I6"))
-  expect tab.texts(css(road_end)) == ["Road end Ines Turned left 1/4"]
+  expect tab.texts(css(road_end)) == ["Road end Ines Turned left 1/4 Draw from this"]
 }
 
 test "clicking on and on at an arrow steps the card, and places nothing" {
@@ -48,7 +48,7 @@ test "only the look that's in the cell says that it's placed" {
   tab = open_tab("/")
   tab.click(cell("I6"))
   tab.click("Place Road end by Ines")
-  expect tab.texts(css(road_end)) == ["Placed Road end Ines Turned left 1/4"]
+  expect tab.texts(css(road_end)) == ["Placed Road end Ines Turned left 1/4 Draw from this"]
   tab.click("Next look of Road end by Ines")
   expect tab.count(css(".placed")) == 0
 }

@@ -7,8 +7,9 @@ import ../page {
 import ../rules/look { Look }
 import ../rules/samples { as_drawn, dotted, numbered, scene_with }
 import ../rules/saved { Saved }
+import ../rules/saved_tiles { SavedTiles }
 import ../rules/scene { Scene }
-import ../tuft { generated, harbor_with_stream }
+import ../tuft { generated, harbor_with_stream, harbor_with_tuft, tuft }
 
 with test_tabs
 
@@ -274,4 +275,42 @@ test "a tab that slept through another's change keeps the drawing, and adds it a
   expect notices(tab) == ["Another tab has changed the scene, so that wasn't done."]
   tab.click("Add and place")
   expect contents(tab, "A1") == "Late by Bram" and contents(tab, "H6") == "Stream by Kofi"
+}
+
+test "a near fit is mended into the tile that was missing, in one step of Undo" {
+  set_time_limit(240s)
+  tab = open_tab("/")
+  for target in ["Place Stream by Kofi", cell("I6")] { tab.click(target) }
+  expect tab.texts(css(".offer:has([aria-label='Place Grass by Ines']) .treatment"))
+    == ["Not turned"]
+  tab.click("Draw from this Grass by Ines")
+  expect marks(tab, ".canvas") == [(0, 1)] and findings(tab) == "1 pixel off."
+  tab.click("Match the borders")
+  expect drawing(tab) == Bitmap.of_picture(as_drawn(tuft()).picture).png()
+  expect color_in(drawing(tab), 0, 1) == 0x9bd162 and tab.is_visible("Changed 1 pixel.")
+
+  add_as(tab, "Tuft")
+  wait(1s)
+  expect tab.is_focused(cell("I6")) and tab.count(css(".board .trial")) == 0
+  expect progress(tab) == "9 holes" and library_size(tab) == 336
+  expect tab.stored(:local, "drawn") == SavedTiles { tiles: [tuft()] }.text()
+  tab.click("Undo")
+  expect progress(tab) == "10 holes · 1 that nothing fits" and library_size(tab) == 335
+  tab.click("Redo")
+  tab.reload()
+  expect contents(tab, "I6") == "Tuft by Ines"
+  expect picture(tab) == Bitmap.of_scene(harbor_with_tuft()).png()
+}
+
+test "a copy starts from the turn and palette that its card shows" {
+  set_time_limit(120s)
+  tab = open_tab("/")
+  for target in [cell("B5"), "Next look of Lane by Priya"] { tab.click(target) }
+  shown = png_of(tab, "[aria-label='Place Lane by Priya'] .trial")
+  tab.click("Draw from this Lane by Priya")
+  expect drawing(tab) == shown and contents(tab, "B5") == "hole"
+  expect tab.texts(css(".segmented [aria-pressed=true]")) == ["Summer"]
+  expect tab.is_disabled("Winter") and tab.is_disabled("Winter swap")
+  expect tab.is_enabled("Spring") and tab.is_enabled("Upright")
+  expect tab.count(css(".permits :checked")) == 0
 }

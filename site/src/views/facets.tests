@@ -74,7 +74,8 @@ test "a warning goes by the whole library, whatever the filters hide" {
   tab.click("Ines")
 
   // J6 can take a pier, though that's a coast tile.
-  expect tab.texts(css(".exact .offer")).has("Lane Ines Not turned Nothing would fit H6 1/4")
+  expect tab.texts(css(".exact .offer"))
+    .has("Lane Ines Not turned Nothing would fit H6 1/4 Draw from this")
 }
 
 test "the slider goes from 0 to 15, and says where it is" {

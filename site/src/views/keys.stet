@@ -54,6 +54,7 @@ pub view Help() {
       "An amber warning means that the tile would leave a hole beside it with no exact fit "
       "anywhere in the library. In the scene, the arrow keys move from cell to cell."
     </p>
+    <p>"If nothing fits, choose “Draw a tile”, or “Draw from this” on a tile that comes close."</p>
     <shortcuts.Sheet commands={commands}/>
     <footer><button type="button" on.click={@shows_help = false}>"Close"</button></footer>
   </dialog.Dialog>
