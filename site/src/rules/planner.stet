@@ -6,8 +6,9 @@ import ./fit { is_exact }
 import ./look { Look }
 import ./picture { Edge, Side, edge_of, opposite }
 import ./scene { Cell, Scene, all_cells, cell_count }
+import ./tile { Terrain }
 
-// Looks that have the same four borders. Each different border has a number.
+// Looks that have the same four borders. Each different border has a number, from 0 up.
 pub type Family { borders: List<Int>, looks: List<Look> }
 
 pub fn families_of(library: [Look]) -> List<Family> {
@@ -38,17 +39,19 @@ pub fn propose(families: [Family], scene: Scene, edit rng: Rng) -> List<(Cell, L
     any family in families { family.looks.has(proposal.1) }
   }
 
+  border_count = 1 + (families.flat_map(family => family.borders).max() else 0)
   var options: Options = all_cells.map(cell => first_options(families, scene, cell))
   var unsettled = scene.holes(), proposals = List<(Cell, Look)>()
-  for hole in unsettled { narrow_from(hole, families, edit options) }
+  for hole in unsettled { narrow_from(hole, families, border_count, edit options) }
   rng.shuffle(edit unsettled)
   while next_to_settle(unsettled, options, proposals.size) is some(hole) {
     unsettled.retain(other => other != hole)
-    weights = options[hole.index()].map(place => weight(families[place], proposals))
+    uses = Terrain.all.map(terrain => proposals.count(((_, look)) => look.tile.terrain == terrain))
+    weights = options[hole.index()].map(place => weight(families[place], uses))
     drawn = rng.weighted(weights) else continue
     chosen = options[hole.index()][drawn]
     options[hole.index()] = [chosen]
-    narrow_from(hole, families, edit options)
+    narrow_from(hole, families, border_count, edit options)
     proposals.push((hole, plain_look(families[chosen], edit rng)))
   }
 
@@ -64,9 +67,8 @@ fn next_to_settle(unsettled: [Cell], options: Options, settled: Int) -> Cell? {
 }
 
 // A terrain gets less likely the more it's used, or one forest would take over the scene.
-fn weight(family: Family, proposals: [(Cell, Look)]) -> F64 {
-  terrain = family.looks[0].tile.terrain
-  used = proposals.count(((_, look)) => look.tile.terrain == terrain)
+fn weight(family: Family, uses: [Int]) -> F64 {
+  used = uses[Int(family.looks[0].tile.terrain)]
   F64(family.looks.size) / F64(4 + used).pow(3.0)
 }
 
@@ -76,18 +78,27 @@ fn first_options(families: [Family], scene: Scene, cell: Cell) -> List<Int> {
   places.filter(place => is_exact(scene, cell, families[place].looks[0].picture))
 }
 
-fn narrow_from(start: Cell, families: [Family], edit options: Options) {
-  var changed: List<Cell> = [start]
+// Drawn tiles can add thousands of families, so a cell that hasn't changed since it last narrowed
+// its neighbors is passed over.
+fn narrow_from(start: Cell, families: [Family], border_count: Int, edit options: Options) {
+  var changed: List<Cell> = [start], done = Set<Cell>()
   while changed.pop() is some(cell) {
     // A hole that will stay empty asks nothing of its neighbors.
-    if options[cell.index()].is_empty() { continue }
+    if options[cell.index()].is_empty() or done.has(cell) { continue }
+    done.add(cell)
     for side in Side.all {
       neighbor = cell.beside(side) else continue
-      shown = Set.of(options[cell.index()].map(place => families[place].borders[Int(side)]))
+      if options[neighbor.index()].is_empty() { continue }
+      (outward, inward) = (Int(side), Int(opposite(side)))
+      var is_shown = List.filled(border_count, false)
+      for place in options[cell.index()] { is_shown[families[place].borders[outward]] = true }
       edit remaining = options[neighbor.index()]
       before = remaining.size
-      remaining.retain(place => shown.has(families[place].borders[Int(opposite(side))]))
-      if remaining.size < before { changed.push(neighbor) }
+      remaining.retain(place => is_shown[families[place].borders[inward]])
+      if remaining.size < before {
+        changed.push(neighbor)
+        _ = done.swap_remove(neighbor)
+      }
     }
   }
 }
