@@ -1,8 +1,11 @@
 // Where things lie on the screen, which takes a real browser.
 import random
 import test_tabs { BoundingBox, BrowserTab, css, open_tab, role, wait }
-import ./page { cell }
-import ./rules/tile { Artist, Terrain }
+import ./page { cell, open_with_drawn }
+import ./rules/drawn { sealed }
+import ./rules/samples { as_drawn, dotted, numbered }
+import ./rules/tile { Artist, Terrain, Tile }
+import ./tuft { harbor, i6 }
 
 with test_tabs
 
@@ -132,4 +135,21 @@ test "Tab brings back a selected cell that has been panned out of view" {
 
   tab.press("tab")
   expect_selection_in_view(tab)
+}
+
+test "counts of three digits move no filter, and the longest name overflows nothing" {
+  set_time_limit(240s)
+  long = Frozen.of(sealed(Tile { ..dotted([]).value, name: "W".repeat(24) }))
+  tiles = List.filled_by(100, number => numbered(number)) + [long]
+  tab = open_with_drawn(harbor().after_putting(i6, as_drawn(long)), tiles)
+  (width, height) = each(windows)
+  tab.resize(width, height)
+  tab.click(cell("I6"))
+  for label in [Artist.yuki.label, Terrain.sea.label] {
+    for _ in 0..2 { click_steady(tab, label) }
+  }
+
+  for part in [".notes", ".offer:has(.placed)"] { expect not tab.overflows_horizontally(css(part)) }
+  tab.click("About this tile")
+  expect not tab.overflows_horizontally(css(".tile-sheet"))
 }

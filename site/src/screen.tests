@@ -148,6 +148,7 @@ pub fn expect_shelf(tab: BrowserTab, kind: Str, faces: [Face], scene: Scene, cel
 fn words_on(face: Face, scene: Scene, selected: Cell?) -> Text {
   (way, look) = (face.way, face.way.look)
   var words: List<Text> = [look.tile.name, look.tile.artist.label, treatment_of(look)]
+  if look.tile.is_drawn() { words.insert(2, "Drawn here") }
   if selected is some(cell) {
     if scene.at(cell) == look { words.insert(0, "Placed") }
     if not way.clashes.is_empty() { words.push(pixels_off(way)) }

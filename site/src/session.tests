@@ -4,6 +4,7 @@ import random { Rng }
 import test_tabs { BrowserTab, css }
 import ./art/collective
 import ./art/starters { Starter }
+import ./rules/drawn { sealed }
 import ./rules/fill { fill }
 import ./rules/look { Look, all_looks }
 import ./rules/saved { Saved }
@@ -12,8 +13,8 @@ import ./rules/offers { Filters, Offer }
 import ./rules/search { Candidate }
 import ./rules/shelves { shelve }
 import ./rules/survey
-import ./rules/tile { Artist, Terrain, TileId }
-import ./page { open_with }
+import ./rules/tile { Artist, Terrain, Tile, TileId }
+import ./page { open_with, open_with_drawn }
 import ./screen { Face, name_of, title_of }
 
 with test_tabs
@@ -286,11 +287,12 @@ const common_steps: List<Step> = [
   :pick_hole, :pick_cell, :point, :point, :turn_card, :place, :place, :reset, :undo,
 ]
 
-fn play(starter: Starter, seed: Int) {
-  library = all_looks(collective.draw_library())
+// `drawn` goes from the oldest tile.
+fn play(starter: Starter, seed: Int, drawn: [Frozen<Tile>] = []) {
+  library = all_looks(drawn.reversed() + collective.draw_library())
   var rng = random.new(seed)
   var model = opened(library, spoiled(starter, library, edit rng))
-  tab = open_with(model.scene)
+  tab = if drawn.is_empty() { open_with(model.scene) } else { open_with_drawn(model.scene, drawn) }
   var untaken = Step.all + common_steps
   for _ in 0..200 {
     step = rng.choice(Step.all + common_steps + untaken + untaken) else panic("there are steps")
@@ -312,4 +314,22 @@ test "a session in the harbor agrees with the model" {
 test "a session in the winter pass agrees with the model" {
   set_time_limit(300s)
   play(:winter_pass, 2)
+}
+
+// Each is a copy of a generated tile, with one pixel changed in its top row.
+fn drawn_copies(count: Int, edit rng: Rng) -> List<Frozen<Tile>> {
+  var copies = List<Frozen<Tile>>()
+  for at, source in rng.sample(collective.draw_library(), count) {
+    var tile = Tile { ..source.value, name: "Copy {at}" }
+    tile.drawing[rng.below(16)] = :grass_light
+    copies.push(Frozen.of(sealed(tile)))
+  }
+
+  copies
+}
+
+test "a session with drawn tiles agrees with the model" {
+  set_time_limit(480s)
+  var rng = random.new(5)
+  play(:harbor, 5, drawn: drawn_copies(80, edit rng))
 }

@@ -3,7 +3,7 @@
 .loupe { flex: none; width: 196px; }
 .notes { display: flex; flex: 1; flex-direction: column; gap: 0.45rem; min-width: 0; overflow-y: auto; }
 .notes .row { --gap: 0.4rem; margin-top: auto; }
-h2 { margin: 0; font-size: 1.15rem; }
+h2 { margin: 0; font-size: 1.15rem; overflow-wrap: anywhere; }
 p { margin: 0; font-size: 0.875rem; line-height: 1.35; }
 .good strong { color: var(--exact); }
 .bad strong { color: var(--clash-text); }
@@ -24,5 +24,5 @@ p { margin: 0; font-size: 0.875rem; line-height: 1.35; }
   .loupe, p, .legend { display: none; }
   .notes { flex-direction: row; align-items: center; justify-content: space-between; }
   .notes .row { flex: none; margin: 0; }
-  h2 { font-size: 0.85rem; }
+  h2 { overflow: hidden; max-height: 2lh; font-size: 0.85rem; }
 }

@@ -8,6 +8,7 @@ label { flex: none; margin: 0; font-size: inherit; font-weight: 400; line-height
 
 /* Numbers keep their width as they change, so that no row wraps differently. */
 .count { display: inline-block; min-width: 2ch; font-variant-numeric: tabular-nums; }
+.long-counts .count { min-width: 3ch; }
 .count, .barren { color: var(--muted-foreground); }
 .barren { border-style: dashed; background: none; }
 .choice:has(:checked) { border-color: var(--primary); background: var(--primary); color: var(--primary-foreground); }
