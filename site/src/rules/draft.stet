@@ -6,8 +6,9 @@ import ./look { Look, looks_of }
 import ./palette { Ink, Palette }
 import ./picture { Pixel, pixel_count }
 import ./scene { Cell, Scene }
-import ./search { Candidate }
+import ./search { Candidate, is_truthful }
 import ./tile { Artist, Drawing, Terrain, Tile }
+import ./turn { Turn }
 
 // `swaps` may have the draft's own palette, so that a tick outlasts a look at that palette.
 pub type Draft {
@@ -20,6 +21,12 @@ pub type Draft {
   pub readonly is_upright: Bool,
   pub readonly source: Frozen<Tile>?,  // What it's a copy of.
 }
+  // A copy keeps its source's limits.
+  claim if @source is some(tile) {
+    (@is_upright or not tile.is_upright)
+      and tile.permits(:unturned, @palette)
+      and every swap in @swaps { tile.permits(:unturned, swap) }
+  }
 
 // A copy of the tile in the cell, or plain grass for a hole.
 pub fn Draft.for_cell(scene: Scene, cell: Cell) -> Draft {
@@ -37,6 +44,11 @@ pub fn Draft.for_cell(scene: Scene, cell: Cell) -> Draft {
 
 // The copy is drawn in the look's turn and palette.
 pub fn Draft.copy_of(look: Look) -> Draft {
+  claim result.source == look.tile and result.swaps.is_empty()
+  claim every pixel: Pixel {
+    result.palette.color(result.drawing[pixel.index()]) == look.picture[pixel.index()]
+  }
+
   tile = look.tile
   var drawing = tile.drawing
   for index in 0..pixel_count {
@@ -76,6 +88,20 @@ pub fn Draft.set_swap(edit self, palette: Palette, is_permitted: Bool) {
 
 // The draft as a tile, whether or not its name will do.
 fn Draft.look(self) -> Look {
+  claim result.tile.is_drawn()
+  claim every pixel: Pixel {
+    result.picture[pixel.index()] == @palette.color(@drawing[pixel.index()])
+  }
+
+  // Nothing can be done to a copy that couldn't be done to its source.
+  claim if @source is some(source) {
+    every turn: Turn {
+      every palette: Palette {
+        if result.tile.permits(turn, palette) { source.permits(turn, palette) }
+      }
+    }
+  }
+
   tile = sealed(Tile {
     id: :drawn(""),
     name: unicode.trim(@name),
@@ -100,6 +126,9 @@ pub fn Draft.finished(self) -> Look? {
 // What the finished tile's card would say. It will be in the library by then, so one of its own
 // looks may fill the hole beside it.
 pub fn Draft.judge(self, library: [Look], scene: Scene, cell: Cell) -> Candidate {
+  claim if @finished() is some(look) { result.look == look }
+  claim is_truthful(result, looks_of(result.look.tile) + library, scene, cell)
+
   look = @look()
   search.judge(looks_of(look.tile) + library, scene, cell, look)
 }

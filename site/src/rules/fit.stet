@@ -108,6 +108,11 @@ fn agrees_at(picture: Picture, side: Side, along: Offset, neighbor: Picture) -> 
 
 // Returns the color of each neighbor's pixel that this one touches. A corner may touch two.
 pub fn colors_touching(scene: Scene, cell: Cell, pixel: Pixel) -> List<Color> {
+  claim every picture: Picture {
+    disagrees(scene, cell, picture, pixel)
+      == (any color in result { color != picture[pixel.index()] })
+  }
+
   Side.all.filter_map(side => color_touching(scene, cell, pixel, side))
 }
 

@@ -54,8 +54,21 @@ pub data RestoredTiles { drawn: Drawn, damaged: Int, surplus: Int }
 
 // `surplus` counts the sound tiles that there was no room for.
 pub fn SavedTiles.restore(self) -> RestoredTiles {
+  claim every tile in result.drawn.tiles { @tiles.has(tile) and is_sound(tile) }
+
+  // A damaged tile costs no other, and each is counted.
+  claim result.damaged == @illegible + @tiles.count(tile => not is_sound(tile))
+  claim result.surplus >= 0
+  claim if result.surplus == 0 {
+    every tile in @tiles { result.drawn.tiles.has(tile) == is_sound(tile) }
+  }
+
+  claim if @tiles.size <= 200 and @tiles.all_distinct(tile => tile.id) { result.surplus == 0 }
+
   var drawn = Drawn(), damaged = @illegible, surplus = 0
-  for tile in @tiles {
+  for at, tile in @tiles {
+    invariant drawn.tiles.size <= at and every kept in drawn.tiles { @tiles[..at].has(kept) }
+
     if not is_sound(tile) { damaged += 1 } else if not drawn.add(tile) { surplus += 1 }
   }
 
@@ -63,3 +76,8 @@ pub fn SavedTiles.restore(self) -> RestoredTiles {
 }
 
 pub fn RestoredTiles.left_out(self) -> Int { @damaged + @surplus }
+
+pub proof fn reads_as_it_was_stored(drawn: Drawn) {
+  claim SavedTiles.read(SavedTiles { tiles: drawn.tiles }.text())
+    == SavedTiles { tiles: drawn.tiles }
+}
