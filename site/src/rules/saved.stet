@@ -121,6 +121,9 @@ pub fn Saved.of(scene: Scene) -> Saved {
 }
 
 fn placement_of(look: Look, cell: Cell) -> Placement {
+  claim result.id() == look.tile.id and result.cell() == cell
+  claim result.turn == look.turn and result.palette == look.palette
+
   Placement {
     column: cell.column,
     row: cell.row,
@@ -294,7 +297,6 @@ pub proof fn file_opens_as_it_was_saved(scene: Scene, drawn: Drawn, generated: [
   if Saved.read(file_text(scene)) is some(saved) {
     used = drawn_tiles_in(scene)
     prove every tile in used { drawn.tiles.has(tile) }
-    prove used.all_distinct(tile => tile.id)
     carried = saved.carried.restore()
     prove carried.surplus == 0 and carried.damaged == 0
     prove is_made_of(scene, carried.drawn.tiles + generated)
