@@ -1,6 +1,6 @@
 # Tile That Fits Here
 
-A pixel art tile library that you search by clicking a hole in a scene. It has 335 generated tiles by six imaginary artists, whose habits don't always agree. It's a web page with no server, written in Stet. Stet's pages are experimental, and this one has only been tried in Chromium.
+A pixel art tile library that you search by clicking a hole in a scene. It has 335 generated tiles by six imaginary artists, whose habits don't always agree, and you can draw the one that's missing. It's a web page with no server, written in Stet. Stet's pages are experimental, and this one has only been tried in Chromium.
 
     stet run --watch       # serves it at http://127.0.0.1:8080
     stet test --scripts    # runs the tests, two of which need that flag and Python 3
@@ -25,7 +25,7 @@ One scene is kept in the browser. Undo goes back up to 200 steps, and lasts unti
 - **A name** has 1 to 24 characters (Unicode code points), once the spaces at its ends are dropped. A copy starts with its source's name, artist and terrain, and no swaps. It stays upright if its source is, and can have only the palettes that its source permits.
 - **Add and place** is one step of Undo, even if the tile clashes. Closing changes nothing, and asks first if there's a stroke to lose.
 
-A drawn tile is a tile like any other, except that the starters never use one. Its card says "Drawn here", and Browse all lists such tiles first, from the newest. They last through a reload and a change of scene, and other tabs get them.
+A drawn tile is a tile like any other, except that the starters never use one. Its card says "Drawn here", and Browse all lists such tiles first, from the newest. They also come first among equally close fits. They last through a reload and a change of scene, and other tabs get them.
 - **A drawn tile never changes, and no other takes its place.** Two drawn tiles with the same pixels and details are one tile. The details are the name, artist, terrain, palette, swaps and whether it's upright. An unchanged copy of a generated tile is a new tile.
 - **Delete,** on its sheet, is one step of Undo. It's refused, naming the cells, while the scene uses the tile.
 - **A browser holds up to 200.** Adding a tile or opening a file that would pass that is refused, and changes nothing.
@@ -40,6 +40,8 @@ No part of a stored or opened scene is dropped without the page saying so.
 - **A file that isn't a scene** is refused with a message, before any question, and changes nothing.
 
 A scene is a JSON object with a list of `placements`. If the list isn't empty, at least one entry has to give a whole-number column and row. Fields with other names aren't part of a scene, and are ignored. Damaged text stays stored until the next change, so a reload before that brings its notice again.
+
+A file also has a list `drawn`, if its scene uses any drawn tiles. A placement names one by `drawn_id`, which is the SHA-256 of its pixels and details (`digest` in rules/drawn.stet). The browser stores its drawn tiles under the key `drawn`, apart from the scene. If that text is no longer JSON, the tiles that are still whole are picked out of it, but those that were cut off its end can't be counted. Stored tiles past the first 200 are left out, and counted.
 
 ## How the brief was read
 - A border pixel matches if it has the same color as the pixel that it touches. Diagonal cells and the scene's edge ask for nothing.
@@ -61,21 +63,30 @@ These are claims in site/src/rules, and hold for any library, scene and filters.
 - **Fill all adds only exact fits from the library,** never changes a placed tile, and leaves no hole that any tile still fits (fill.stet). It may leave a dead hole that other choices would have avoided. The planner isn't proved to propose exact fits, so each proposal is checked on every call, and dropped if it doesn't fit.
 - **A scene's text opens as that scene,** given the same tiles, with the same tile, turn and palette in every cell and nothing left out (saved.stet). Getting that text to and from storage or a file is only tested.
 - **Every entry is either in the scene or counted as left out.** Each cell has its last usable entry, and the holes to be named are just those that had an entry (saved.stet). Splitting damaged text into entries, and showing the notice, are only tested.
+- **Match the borders changes only marked pixels,** and leaves marked only those that no color of the palette could mend. Each of those is told apart rightly as a missing color or a disputed corner (borders.stet). Counting them for the message is only tested.
+- **A copy starts with the pixels that were shown, and keeps its source's limits.** It permits no turn or palette that its source doesn't (draft.stet).
+- **The editor's marks and warnings are true of the finished tile,** in a library that has that tile's own looks (draft.stet).
+- **A browser holds at most 200 drawn tiles, each under its own id.** Adding tiles changes and removes none. Deleting one is refused just when the scene uses it, and removes no other (drawn.stet). That Undo and the other tabs keep a scene together with its tiles is only tested.
+- **A drawn tile that doesn't match its id is never taken in.** Each is counted, and the sound ones are all kept unless there's no room (saved_tiles.stet). Working out an id, and picking tiles out of damaged text, are only tested.
+- **A file opens as its scene from its own text and the generated tiles alone,** and carries just the drawn tiles that the scene uses. Any browser that takes those in, whatever else it holds, then has every tile of that scene under its own id (saved.stet). This supposes that each drawn tile matches its id, which is tested for those that the editor makes.
 
-The proofs about cards and saving suppose that no two tiles share an id, which is tested for this library.
+The proofs about cards and saving suppose that no two tiles share an id. That's proved for the drawn tiles, and tested for the generated ones. That two different drawings never get the same id rests on SHA-256. If they did, the second would be refused, which is checked on every call.
 
 ## What's only tested
 - The facets' counts, the order of equally close fits, and the order in which Next hole goes.
 - That of several looks with one picture, the plainest is kept, so switching off turns or swaps hides no fit that doesn't need them.
 - That Fill all finishes each starter and an empty scene.
 - The generated art, which designs are upright, the starter scenes and the PNGs. A saved scene names its tiles by id, so checksums guard each id's title and permissions, and its colors in every turn and palette.
-- All that the page shows and does. session.tests plays two fixed random sessions beside a model. After each step, it compares the scene's picture, marks and crosses, the counts, the close-up and every card's words with what the rules say, and the pictures of two cards. Saving, files, undo across tabs, the keys, the phone layout and where a mark lies on the screen are tested by example.
+- All that the page shows and does. session.tests plays three fixed random sessions beside a model, one of them with drawn tiles. After each step, it compares the scene's picture, marks and crosses, the counts, the close-up and every card's words with what the rules say, and the pictures of two cards. Saving, files, undo across tabs, the keys, the phone layout and where a mark lies on the screen are tested by example.
 - That wrong pixels are painted pink, and a stranded hole with amber stripes and a cross. views/paint.tests reads a screenshot of one example of each. No other painted colors are checked.
 - That damage is reported however it arrives: as the page opens, from another tab, or in a file. damage.tests draws damaged scenes, and compares the page with a model.
-- That no change is saved over a scene that its tab hasn't shown. Two tabs that save within a few milliseconds can still lose one change, since the browser has no lock.
+- Painting, by mouse and by finger, the rule for names, and the palette that a hole starts in (views/editor.tests). The editor can't be painted in by keys alone.
+- That no change is saved over a scene that its tab hasn't shown. Two tabs that save within a few milliseconds can still lose one change, since the browser has no lock. If storage has room for the scene but not for a new drawn tile, the next change tries again, and a reload before then reports that tile's cells as holes.
 - That a card's arrows, the filters and a sheet's looks stay put as they're clicked, in four sizes of window, and that a zoomed scene follows the keys without leaving its frame (layout.tests).
+
+Speed was only measured by hand, in Chromium. With 200 drawn tiles of 32 looks each, a click on a hole took 0.1 to 0.4 s, against 0.1 s with none, and Fill all took up to 2 s on an empty scene.
 
 ## The code
 In site/src, rules/ has the rules, art/ generates the tiles and scenes, state/ has the vars, and views/ draws them.
 
-The page uses Stet's look, panes, zoomable, icons, dialog, toasts, menus, tooltips, shortcuts and uploads' FileButton. It leaves out combobox's MultiSelect, because a facet's few choices and their counts should all be in view at once. It leaves out tabs so that exact and near fits can be compared in one list.
+The page uses Stet's look, panes, zoomable, icons, dialog, toasts, menus, tooltips, shortcuts and uploads' FileButton. It leaves out combobox's MultiSelect, because a facet's few choices and their counts should all be in view at once. It leaves out tabs so that exact and near fits can be compared in one list. The editor's drawing isn't zoomable, since a drag there has to paint.
