@@ -117,7 +117,12 @@ pub fn Saved.of(scene: Scene) -> Saved {
   claim records(result, scene)
 
   proof all_cells_has_each_once()
-  Saved { placements: all_cells.filter_map(cell => placement_of(try scene.at(cell), cell)) }
+  placements = all_cells.filter_map(cell => placement_of(try scene.at(cell), cell))
+
+  // Taking `records` a part at a time keeps the search short.
+  prove placements.all_distinct(placed => placed.cell())
+  prove every placed in placements { shows(scene, placed) }
+  Saved { placements }
 }
 
 fn placement_of(look: Look, cell: Cell) -> Placement {

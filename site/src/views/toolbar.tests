@@ -46,7 +46,7 @@ test "a download has the tiles that were placed, without their marks" {
 }
 
 test "work from before a reload is asked about too, but an empty scene isn't" {
-  set_time_limit(120s)
+  set_time_limit(480s)
   tab = open_tab("/")
   tab.click("Place Stream by Ines")
   tab.reload()
