@@ -17,6 +17,12 @@ A pixel art tile library that you search by clicking a hole in a scene. It has 3
 
 One scene is kept in the browser. Undo goes back up to 200 steps, and lasts until a reload, or until another tab changes the scene or the drawn tiles. A tab that slept through such a change catches up at its next edit, which it refuses.
 
+## Mirroring and flipping
+**Mirror the scene,** in the Scene menu, swaps left and right, and **Flip the scene** swaps top and bottom. Each tile and hole goes to its opposite cell, and the selection goes with its cell. Tiles are turned to suit, drawn ones too, and keep their palettes. Doing either twice gives back the scene, pixel for pixel, and neither loses a tile, replaces one or changes the library.
+- **An upright tile moves, but isn't turned,** since the brief says that it never is. So an inn's road or a pier's coast may no longer join, and is then marked like any other clash. The message says how many upright tiles weren't turned.
+- **A turn is named as on the tile's card.** A tile that looks the same mirrored stays "Not turned". The card says "Placed" whenever it lists that look, which it may not if Turns is off or the tile now clashes.
+- **Neither asks first, and each is one step of Undo.** If every cell would keep its tile, palette and pixels, there's no step, though the selection still moves. Undo and Redo leave the selection where it is, as they do for any edit.
+
 ## Drawing a tile
 - **Draw a tile** opens an editor for the selected cell, on a copy of the tile there. In a hole it starts from plain grass, in the palette whose colors could match the most border pixels. Ties go to summer, autumn, winter and then spring. **Draw from this** starts from the look that a card shows.
 - **Paint** by clicking or dragging, with one palette's 29 colors, or pick a color up from the drawing. The editor's own Undo takes back a stroke or a match of the borders. Changing the palette recolors the drawing, and isn't a step.
