@@ -1,6 +1,6 @@
 // Where things lie on the screen, which takes a real browser.
 import random
-import test_tabs { BoundingBox, BrowserTab, css, open_tab, role, wait }
+import test_tabs { BoundingBox, BrowserTab, css, open_blank_tab, open_tab, role, wait }
 import ./page { cell, open_with_drawn }
 import ./rules/drawn { sealed }
 import ./rules/samples { as_drawn, dotted, numbered }
@@ -152,4 +152,33 @@ test "counts of three digits move no filter, and the longest name overflows noth
   for part in [".notes", ".offer:has(.placed)"] { expect not tab.overflows_horizontally(css(part)) }
   tab.click("About this tile")
   expect not tab.overflows_horizontally(css(".tile-sheet"))
+}
+
+// A focus ring reaches this far past its button.
+const ring = 4.0
+
+test "the editor doesn't scroll sideways, and has room for its heading and its Close button's ring" {
+  set_time_limit(240s)
+  (width, height) = each(windows)
+  tab = open_blank_tab()
+
+  // Buttons are larger on a touch screen.
+  if each(false, true) { tab.add_touch_screen() }
+  tab.resize(width, height)
+  tab.visit("/")
+  for target in ["Place Stream by Kofi", cell("I6"), "Draw a tile"] { tab.click(target) }
+  wait(1s)
+  for part in [".editor", ".editor header", "html"] {
+    expect (part, tab.overflows_horizontally(css(part))) == (part, false)
+  }
+
+  [editor, heading, close, below] = ["", "h2", "header button", ".halves"].map(
+    part => tab.bounding_box(css(".editor {part}"))
+  ) else panic("there are four")
+  expect heading.y - editor.y >= 16.0
+  expect close.y - ring > editor.y + 1.0 and close.y + close.height + ring <= below.y
+
+  // A scrollbar may take some of the editor's right side, so its padding is measured on the left.
+  padding = below.x - (editor.x + 1.0)
+  expect close.x + close.width + ring <= below.x + below.width + padding
 }

@@ -1,12 +1,16 @@
 /* It hangs from the top, so that the drawing stays under the pointer as the words change. */
-.editor { width: 50rem; max-width: calc(100vw - 1rem); max-height: calc(100dvh - 1rem); margin-top: max(0.5rem, 50dvh - 19rem); padding: 0.5rem 1rem 1rem; scrollbar-gutter: stable; }
+.editor { width: 50rem; max-width: calc(100vw - 1rem); max-height: calc(100dvh - 1rem); margin-top: max(0.5rem, 50dvh - 19rem); padding: 0.75rem 1rem 1rem; scrollbar-gutter: stable; }
 header { display: flex; align-items: center; justify-content: space-between; margin: 0 0 0.4rem; }
 h2 { margin: 0; font-size: 1.05rem; }
+
+/* Stet's look pulls this button out into the padding, which is too narrow here to hold it. */
+header button { margin: 0; }
+
 p { margin: 0.4rem 0 0; font-size: 0.8125rem; line-height: 1.1rem; }
 .halves { display: grid; grid-template-columns: minmax(0, 1fr) 19rem; gap: 0 1rem; margin: 0; }
 
 /* The marks are smaller here, so that the color under each one shows. */
-.canvas { --mark-scale: 0.6; max-width: calc(100dvh - 7rem); margin-inline: auto; cursor: crosshair; touch-action: none; user-select: none; }
+.canvas { --mark-scale: 0.6; max-width: calc(100dvh - 8rem); margin-inline: auto; cursor: crosshair; touch-action: none; user-select: none; }
 .rule { stroke: #0002; stroke-width: 1; vector-effect: non-scaling-stroke; }
 .picking { cursor: cell; }
 .findings, .outcome { min-height: 2.2rem; }
