@@ -53,6 +53,14 @@ test "a warning comes true" {
   expect tab.has_text(css(".exact"), "Nothing in the library fits here exactly.")
 }
 
+test "where nothing fits, the list suggests drawing a tile" {
+  tab = open_tab("/")
+  for target in ["Place Stream by Kofi", cell("I6")] { tab.click(target) }
+  expect tab.texts(css(".exact p")) == [
+    "Nothing in the library fits here exactly. Try a near fit, change a neighbor, or draw a tile.",
+  ]
+}
+
 test "a placed tile is described, and can be lifted out" {
   tab = open_tab("/")
   tab.click(cell("D1"))

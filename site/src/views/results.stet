@@ -46,7 +46,7 @@ pub view Results() {
         if finder.has_exact_fit {
           "There's an exact fit, but the filters hide it."
         } else {
-          "Nothing in the library fits here exactly. Try a near fit, or change a neighbor."
+          "Nothing in the library fits here exactly. Try a near fit, change a neighbor, or draw a tile."
         }
       </Shelf>
       <Shelf kind="near" title="Near fits" offers={finder.shelves.near}>
