@@ -29,6 +29,15 @@ pub fn Look.of(tile: Frozen<Tile>, turn: Turn, palette: Palette) -> Look? {
 pub fn Look.is_turned(self) -> Bool { @turn != :unturned }
 pub fn Look.is_recolored(self) -> Bool { @palette != @tile.palette }
 
+// The same picture, under the first turn that gives it. That's the one that `looks_of` keeps.
+pub fn Look.plainest(self) -> Look {
+  for turn in Turn.all {
+    if Look.of(@tile, turn, @palette) is some(look) and look.picture == @picture { return look }
+  }
+
+  self
+}
+
 fn paint(tile: Tile, turn: Turn, palette: Palette) -> Picture {
   claim every shown: Pixel {
     source = turn.source(shown)
