@@ -7,9 +7,10 @@ import ../art/bitmap { Bitmap }
 import ../art/starters { Starter }
 import ../rules/drawn { Drawn, InUse, most_drawn }
 import ../rules/look { Look }
+import ../rules/reflection { Reflection, are_alike }
 import ../rules/saved { Restored, Saved, file_text }
 import ../rules/saved_tiles { RestoredTiles }
-import ../rules/scene { Cell, Scene }
+import ../rules/scene { Cell, Scene, all_cells }
 import ../rules/survey
 import ../rules/tile { Tile }
 import ./generated
@@ -109,6 +110,23 @@ pub fn fill_holes() {
   } else {
     toasts.show("{done}, and found no exact fit for {left}.", kind: :warning)
   }
+}
+
+// Returns false if another tab got there first.
+pub fn reflect(how: Reflection) -> Bool {
+  next = how.of_scene(@scene)
+  is_same = are_alike(next, @scene)
+  if not is_same and not change_to(next, store.drawn) { return false }
+
+  done = if how == :mirror { "Mirrored" } else { "Flipped" }
+  var said = "{done} the scene{if is_same { ", which changed nothing" } else { "" }}."
+  upright = all_cells.count(cell => next.at(cell) is some(look) and look.tile.is_upright)
+  if upright > 0 {
+    said.add(" {upright.with_noun("upright tile wasn't", "upright tiles weren't")} turned.")
+  }
+
+  toasts.show(said)
+  true
 }
 
 // With no starter, this opens an empty scene. Returns false if it wasn't opened.

@@ -1,5 +1,5 @@
 import test_tabs { BrowserTab, css, open_blank_tab, open_tab, role }
-import ../page { cell, choose_file, contents, open_with, stored_text }
+import ../page { cell, choose, choose_file, contents, notices, open_with, stored_text }
 import ../rules/scene { all_cells }
 
 with test_tabs
@@ -66,6 +66,8 @@ type Change =
   | place_from_sheet
   | lift_out
   | fill_all
+  | mirror
+  | flip
   | new_scene
   | open_file
   | open_same
@@ -81,6 +83,8 @@ fn make_change(tab: BrowserTab, change: Change, shown: Str) {
     }
     :lift_out => tab.click("Lift out")
     :fill_all => tab.click("Fill all")
+    :mirror => choose(tab, "Mirror the scene")
+    :flip => choose(tab, "Flip the scene")
     :new_scene => {
       tab.click(role(:button, "Scene"))
       tab.click("Winter pass")
@@ -112,6 +116,10 @@ test "no change is saved over a scene that its tab hasn't shown" {
   expect tab.is_visible("143 holes") and tab.is_disabled("Undo") and tab.is_disabled("Redo")
   expect tab.is_visible("Another tab has changed the scene, so that wasn't done.")
   expect not tab.has_text(css("body"), "Filled")
+  if change is :mirror | :flip {
+    expect notices(tab).size == 1 and tab.is_visible("What fits D1")
+  }
+
   tab.click(cell("P9"))
   tab.click("Place Oak by Ines")
   expect tab.is_visible("142 holes")

@@ -2,6 +2,7 @@ import icons { Icon }
 import uploads
 import widgets/menus
 import ../art/starters { Starter }
+import ../rules/reflection { Reflection }
 import ../state/finder
 import ../state/store
 import ../state/work
@@ -54,6 +55,10 @@ action open_file(file: File) {
   if await work.open_file(file) { finder.select(work.scene.holes().first()) }
 }
 
+fn reflect(how: Reflection) {
+  if work.reflect(how) and finder.selected is some(cell) { finder.select(how.of_cell(cell)) }
+}
+
 view SceneMenu() {
   <menus.Menu>
     view label() { "Scene" <Icon name={icons.chevron_down}/> }
@@ -64,6 +69,13 @@ view SceneMenu() {
     }
     <menus.MenuItem on.click={open(none)}>
       <Icon name={icons.square_dashed}/>"Empty scene"
+    </menus.MenuItem>
+    <hr/>
+    <menus.MenuItem on.click={reflect(:mirror)}>
+      <Icon name={icons.flip_horizontal_2}/>"Mirror the scene"
+    </menus.MenuItem>
+    <menus.MenuItem on.click={reflect(:flip)}>
+      <Icon name={icons.flip_vertical_2}/>"Flip the scene"
     </menus.MenuItem>
     <hr/>
     <menus.MenuItem on.click={Window.click_match("#file-chooser", 0)}>
