@@ -14,7 +14,7 @@ import ./rules/search { Candidate }
 import ./rules/shelves { shelve }
 import ./rules/survey
 import ./rules/tile { Artist, Terrain, Tile, TileId }
-import ./page { open_with, open_with_drawn }
+import ./page { choose, open_with, open_with_drawn }
 import ./screen { Face, name_of, title_of }
 
 with test_tabs
@@ -98,6 +98,8 @@ type Step =
   | turn_card
   | place
   | lift
+  | mirror
+  | flip
   | undo
   | redo
   | artist
@@ -128,6 +130,35 @@ fn Model.put(edit self, cell: Cell, look: Look?) {
   @past.push(@scene)
   @future.clear()
   @scene.put(cell, look)
+}
+
+// Each tile becomes the library's look that has its pixels the other way round, unless it's
+// upright.
+fn Model.reflect(edit self, is_mirror: Bool) {
+  var next = Scene()
+  for cell in all_cells {
+    look = @scene.at(cell) else continue
+    pixels = look.picture.chunks(16).map(row => List.filled_by(16, x => row[x]))
+    wanted = if is_mirror { pixels.map(row => row.reversed()) } else { pixels.reversed() }
+    picture = wanted.flat_map(row => row)
+    found = @library.first_where(other => {
+      other.tile == look.tile and other.palette == look.palette and other.picture[..] == picture
+    })
+
+    next.put(across_from(cell, is_mirror), if look.tile.is_upright { look } else { found })
+  }
+
+  @past.push(replace(edit @scene, next))
+  @future.clear()
+  if @selected is some(cell) { @select(across_from(cell, is_mirror)) }
+}
+
+fn across_from(cell: Cell, is_mirror: Bool) -> Cell {
+  if is_mirror {
+    Cell { ..cell, column: 15 - cell.column }
+  } else {
+    Cell { ..cell, row: 8 - cell.row }
+  }
 }
 
 fn Model.candidates(self) -> List<Candidate> {
@@ -191,6 +222,10 @@ fn Model.take_step(edit self, tab: BrowserTab, step: Step, edit rng: Rng) -> Boo
       if @scene.is_hole(cell) { return false }
       tab.click("Lift out")
       @put(cell, none)
+    }
+    :mirror | :flip => {
+      choose(tab, if step == :mirror { "Mirror the scene" } else { "Flip the scene" })
+      @reflect(step == :mirror)
     }
     :undo => {
       earlier = @past.pop() else return false
