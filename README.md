@@ -19,7 +19,7 @@ One scene is kept in the browser. Undo goes back up to 200 steps, and lasts unti
 
 ## Mirroring and flipping
 **Mirror the scene,** in the Scene menu, swaps left and right, and **Flip the scene** swaps top and bottom. Each tile and hole goes to its opposite cell, and the selection goes with its cell. Tiles are turned to suit, drawn ones too, and keep their palettes. Doing either twice gives back the scene, pixel for pixel, and neither loses a tile, replaces one or changes the library.
-- **An upright tile moves, but isn't turned,** since the brief says that it never is. So an inn's road or a pier's coast may no longer join, and is then marked like any other clash. The message says how many upright tiles weren't turned.
+- **An upright tile moves, but isn't turned,** since the brief says that it never is. So the road to an inn or a watchtower may no longer join, and is then marked like any other clash. The message says how many upright tiles weren't turned.
 - **A turn is named as on the tile's card.** A tile that looks the same mirrored stays "Not turned". The card says "Placed" whenever it lists that look, which it may not if Turns is off or the tile now clashes.
 - **Neither asks first, and each is one step of Undo.** If every cell would keep its tile, palette and pixels, there's no step, though the selection still moves. Undo and Redo leave the selection where it is, as they do for any edit.
 

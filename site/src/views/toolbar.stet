@@ -72,10 +72,10 @@ view SceneMenu() {
     </menus.MenuItem>
     <hr/>
     <menus.MenuItem on.click={reflect(:mirror)}>
-      <Icon name={icons.flip_horizontal_2}/>"Mirror the scene"
+      <Icon name={icons.flip_vertical_2}/>"Mirror the scene"
     </menus.MenuItem>
     <menus.MenuItem on.click={reflect(:flip)}>
-      <Icon name={icons.flip_vertical_2}/>"Flip the scene"
+      <Icon name={icons.flip_horizontal_2}/>"Flip the scene"
     </menus.MenuItem>
     <hr/>
     <menus.MenuItem on.click={Window.click_match("#file-chooser", 0)}>
