@@ -31,6 +31,8 @@ pub fn Look.is_recolored(self) -> Bool { @palette != @tile.palette }
 
 // The same picture, under the first turn that gives it. That's the one that `looks_of` keeps.
 pub fn Look.plainest(self) -> Look {
+  claim result.tile == @tile and result.palette == @palette and result.picture == @picture
+
   for turn in Turn.all {
     if Look.of(@tile, turn, @palette) is some(look) and look.picture == @picture { return look }
   }

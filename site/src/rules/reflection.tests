@@ -1,8 +1,6 @@
 import ../art/collective
 import ./look { looks_of }
-import ./palette { Palette }
 import ./samples { as_drawn, dotted, middle, scene_with }
-import ./tile { Tile }
 
 fn look_of(tile: Frozen<Tile>, turn: Turn, palette: Palette = :summer) -> Look {
   Look.of(tile, turn, palette) else panic("it isn't permitted")
