@@ -67,6 +67,7 @@ These are claims in site/src/rules, and hold for any library, scene and filters.
 - **The scene's faults are all found.** The dead holes are just those that nothing fits, and the clashing tiles are just those with a pixel that disagrees, each counted once. A scene is finished just when every cell has a tile that fits exactly. Placing an exact fit never makes a clash (survey.stet).
 - **The backward search** lists just the holes that have a neighbor and that the look fits exactly (survey.stet).
 - **Fill all adds only exact fits from the library,** never changes a placed tile, and leaves no hole that any tile still fits (fill.stet). It may leave a dead hole that other choices would have avoided. The planner isn't proved to propose exact fits, so each proposal is checked on every call, and dropped if it doesn't fit.
+- **Mirroring or flipping takes each tile and hole to its opposite cell,** as the same tile in the same palette. An upright tile is unchanged, and any other has its pixels the other way round. Doing it twice gives back every tile, palette and pixel. A tile that isn't upright, and has no upright neighbor, disagrees in just the pixels that it did before (reflection.stet).
 - **A scene's text opens as that scene,** given the same tiles, with the same tile, turn and palette in every cell and nothing left out (saved.stet). Getting that text to and from storage or a file is only tested.
 - **Every entry is either in the scene or counted as left out.** Each cell has its last usable entry, and the holes to be named are just those that had an entry (saved.stet). Splitting damaged text into entries, and showing the notice, are only tested.
 - **Match the borders changes only marked pixels,** and leaves marked only those that no color of the palette could mend. Each of those is told apart rightly as a missing color or a disputed corner (borders.stet). Counting them for the message is only tested.
@@ -81,6 +82,7 @@ The proofs about cards and saving suppose that no two tiles share an id. That's 
 ## What's only tested
 - The facets' counts, the order of equally close fits, and the order in which Next hole goes.
 - That of several looks with one picture, the plainest is kept, so switching off turns or swaps hides no fit that doesn't need them.
+- That a mirrored or flipped tile takes a look that the library lists, so that its card can say "Placed". That's tried for every generated look, and for each kind of symmetry. The selection, the message, the step of Undo and that the library is unchanged are tested by example (reflecting.tests).
 - That Fill all finishes each starter and an empty scene.
 - The generated art, which designs are upright, the starter scenes and the PNGs. A saved scene names its tiles by id, so checksums guard each id's title and permissions, and its colors in every turn and palette.
 - All that the page shows and does. session.tests plays three fixed random sessions beside a model, one of them with drawn tiles. After each step, it compares the scene's picture, marks and crosses, the counts, the close-up and every card's words with what the rules say, and the pictures of two cards. Saving, files, undo across tabs, the keys, the phone layout and where a mark lies on the screen are tested by example.
@@ -88,9 +90,9 @@ The proofs about cards and saving suppose that no two tiles share an id. That's 
 - That damage is reported however it arrives: as the page opens, from another tab, or in a file. damage.tests draws damaged scenes, and compares the page with a model.
 - Painting, by mouse and by finger, the rule for names, and the palette that a hole starts in (views/editor.tests). The editor can't be painted in by keys alone.
 - That no change is saved over a scene that its tab hasn't shown. Two tabs that save within a few milliseconds can still lose one change, since the browser has no lock. If storage has room for the scene but not for a new drawn tile, the next change tries again, and a reload before then reports that tile's cells as holes.
-- That a card's arrows, the filters and a sheet's looks stay put as they're clicked, in four sizes of window, and that a zoomed scene follows the keys without leaving its frame (layout.tests).
+- That a card's arrows, the filters and a sheet's looks stay put as they're clicked, in four sizes of window, and that a zoomed scene follows the keys without leaving its frame (layout.tests). In those sizes, with a mouse or a touch screen, the editor doesn't scroll sideways, and has room for its Close button's focus ring.
 
-Speed was only measured by hand, in Chromium. With 200 drawn tiles of 32 looks each, a click on a hole took 0.1 to 0.4 s, against 0.1 s with none, and Fill all took up to 2 s on an empty scene.
+Speed was only measured by hand, in Chromium. With 200 drawn tiles of 32 looks each, a click on a hole took 0.1 to 0.4 s, against 0.1 s with none, and Fill all took up to 2 s on an empty scene. Mirroring or flipping a scene of 144 such tiles took about 0.6 s, including the test's two clicks.
 
 ## The code
 In site/src, rules/ has the rules, art/ generates the tiles and scenes, state/ has the vars, and views/ draws them.
