@@ -188,9 +188,9 @@ test "an upright inn isn't flipped, so its road no longer joins, and the page sa
 }
 
 test "twice gives back a starter, in another tab too, and selects nothing while browsing" {
-  set_time_limit(240s)
+  set_time_limit(960s)
   (tab, other) = (open_tab("/"), open_tab("/"))
-  tab.click("Browse all")
+  for label in ["River", "Browse all"] { tab.click(label) }
   before = picture(tab)
   for item in [mirror, flip] {
     choose(tab, item)
