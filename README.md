@@ -56,26 +56,38 @@ A file also has a list `drawn`, if its scene uses any drawn tiles. A placement n
 - A hole can be filled only by an exact fit. Warnings and Fill all go by the whole library, whatever the filters say. A warning looks one hole ahead, and is given even if that hole was already hopeless.
 
 ## What's proved
-These are claims in site/src/rules, and hold for any library, scene and filters. They stop at the values that the rules return, so passing those to the page and drawing them is only tested. They don't say that a call never panics.
-- **Exact means exact.** Every way on a card under "Exact fits" matches every touching pixel of every placed neighbor, and no way under "Near fits" does (fit.stet, shelves.stet).
+These are claims in site/src/rules, and hold for any library, scene and filters. They cover the answers that the rules give. Passing those to the page, drawing them, and keeping them in storage or a file are only tested. The claims don't say that a call never panics.
+
+A *look* is a tile in one turn and one palette. A *dead hole* is one that no look in the library fits exactly.
+
+### Searching
+- **Exact means exact.** Every look under "Exact fits" matches every touching pixel of every placed neighbor, and no look under "Near fits" does (fit.stet, shelves.stet).
 - **Near fits list precisely the pixels that disagree,** each once, and no more of them than the slider allows (search.stet, shelves.stet).
-- **The list has just what the filters ask for.** No exact fit that they allow is left out, and a near fit is left out only if its tile is under "Exact fits" (offers.stet, shelves.stet).
-- **Each tile has one card,** and the closest cards come first (offers.stet, shelves.stet).
+- **The list has just what the filters ask for.** It has every exact fit that they allow. It has every near fit that they allow too, unless that tile is already under "Exact fits" (offers.stet, shelves.stet).
+- **Each tile has one card,** and those with the fewest wrong pixels come first (offers.stet, shelves.stet).
 - **Turns that look identical appear once,** both among a tile's looks and on its card, and no permitted picture is missing from the library (look.stet, shelves.stet).
-- **Upright tiles are never turned,** and no tile takes a palette that it doesn't permit. That covers whatever is offered or placed, even from a file or a stored scene that was edited by hand (look.stet). Each turn moves the pixels as its name says (turn.stet).
-- **A candidate warns just when** it would leave a hole beside it that no look in the library fits exactly (outlook.stet, search.stet). Once it's placed, those are the dead holes beside it, and no hole farther away has changed (survey.stet).
-- **The scene's faults are all found.** The dead holes are just those that nothing fits, and the clashing tiles are just those with a pixel that disagrees, each counted once. A scene is finished just when every cell has a tile that fits exactly. Placing an exact fit never makes a clash (survey.stet).
+- **Upright tiles are never turned,** and no tile takes a palette that it doesn't permit, even in a file or a stored scene that was edited by hand (look.stet). Each turn moves the pixels as its name says (turn.stet).
+- **A card warns just when its look would leave a dead hole beside it** (outlook.stet, search.stet). Placing it makes no dead hole farther away (survey.stet). A scene with no dead hole may still be impossible to finish.
 - **The backward search** lists just the holes that have a neighbor and that the look fits exactly (survey.stet).
-- **Fill all adds only exact fits from the library,** never changes a placed tile, and leaves no hole that any tile still fits (fill.stet). It may leave a dead hole that other choices would have avoided. The planner isn't proved to propose exact fits, so each proposal is checked on every call, and dropped if it doesn't fit.
-- **Mirroring or flipping takes each tile and hole to its opposite cell,** as the same tile in the same palette. An upright tile is unchanged, and any other has its pixels the other way round. Doing it twice gives back every tile, palette and pixel. A tile that isn't upright, and has no upright neighbor, disagrees in just the pixels that it did before (reflection.stet).
-- **A scene's text opens as that scene,** given the same tiles, with the same tile, turn and palette in every cell and nothing left out (saved.stet). Getting that text to and from storage or a file is only tested.
-- **Every entry is either in the scene or counted as left out.** Each cell has its last usable entry, and the holes to be named are just those that had an entry (saved.stet). Splitting damaged text into entries, and showing the notice, are only tested.
-- **Match the borders changes only marked pixels,** and leaves marked only those that no color of the palette could mend. Each of those is told apart rightly as a missing color or a disputed corner (borders.stet). Counting them for the message is only tested.
-- **A copy starts with the pixels that were shown, and keeps its source's limits.** It permits no turn or palette that its source doesn't (draft.stet).
-- **The editor's marks and warnings are true of the finished tile,** in a library that has that tile's own looks (draft.stet).
-- **A browser holds at most 200 drawn tiles, each under its own id.** Adding tiles changes and removes none. Deleting one is refused just when the scene uses it, and removes no other (drawn.stet). That Undo and the other tabs keep a scene together with its tiles is only tested.
-- **A drawn tile that doesn't match its id is never taken in.** Each is counted, and the sound ones are all kept unless there's no room (saved_tiles.stet). Working out an id, and picking tiles out of damaged text, are only tested.
-- **A file opens as its scene from its own text and the generated tiles alone,** and carries just the drawn tiles that the scene uses. Any browser that takes those in, whatever else it holds, then has every tile of that scene under its own id (saved.stet). This supposes that each drawn tile matches its id, which is tested for those that the editor makes.
+
+### The scene
+- **Every dead hole and every clashing tile is found,** once each, and nothing else is. A scene is finished just when every cell has a tile that fits exactly. Placing an exact fit never makes a clash (survey.stet).
+- **Fill all adds only exact fits from the library,** never changes a placed tile, and leaves only dead holes (fill.stet). Other choices might have avoided those. Its planner's proposals are checked on every call, and dropped if they don't fit.
+- **Mirroring or flipping takes each tile and hole to its opposite cell,** as the same tile in the same palette. An upright tile isn't turned, and any other has its pixels the other way round. Doing it twice gives back every tile, palette and pixel. No clash is made or mended, except in or beside an upright tile (reflection.stet).
+
+### Drawn tiles
+- **Match the borders changes only marked pixels,** and mends every one that a color of the palette can. For each that's left, it finds the right reason: a missing color, or a corner where two neighbors disagree (borders.stet). Counting them for the message is only tested.
+- **A copy starts with the pixels that were shown, and permits no turn or palette that its source doesn't** (draft.stet). That the editor starts from the right source, and remembers it until the tile is added, is only tested.
+- **The editor's marks and warnings are true of the finished tile,** which counts as part of the library (draft.stet).
+- **A browser holds at most 200 drawn tiles, and adding more changes or removes none of them.** Deleting one is refused just when the scene uses it, and removes no other (drawn.stet). That a new tile or a file is accepted whenever there's room is only tested, as is what Undo and other tabs do to these tiles.
+
+### Saving and opening
+- **A saved scene opens with the same tile, turn and palette in every cell,** as long as the library still has those tiles (saved.stet).
+- **A file opens as its scene in any browser that accepts it,** whatever else has been drawn there. It carries just the drawn tiles that the scene uses (saved.stet).
+- **Every entry of a damaged scene is either used or counted as left out.** Each cell gets its last usable entry, and the holes that are named are just those that had an entry (saved.stet).
+- **A drawn tile that fails the check for damage is counted, and never taken in.** All the others are kept, if the list has at most 200 tiles and repeats no id (saved_tiles.stet). The check itself, that a tile still matches its id, is only tested. So is the fact that the editor's tiles pass it, which the proof about files relies on.
+
+Those last two rules start from the entries and tiles that were found in the text. Finding them in damaged text is only tested, and lost drawn tiles can be undercounted there.
 
 The proofs about cards and saving suppose that no two tiles share an id. That's proved for the drawn tiles, and tested for the generated ones. That two different drawings never get the same id rests on SHA-256. If they did, the second would be refused, which is checked on every call.
 
