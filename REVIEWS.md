@@ -34,3 +34,28 @@ These may be deliberate, but each could hurt a user.
 - Two tabs drawing, undoing and opening a file of 144 drawn tiles, a frozen tab, and 200 steps of Undo.
 - Shortcuts under dialogs and the menu, double clicks, a stroke that ends outside the editor, resizing while drawing, and taps in five small windows.
 - With 200 drawn tiles of 32 looks each, the page loaded in 2 s, and Fill all took 1.3 s.
+
+## 2027-01-09, a second look, at 7e543bf
+One more small bug was found, and again no wrong fit, mark or warning. This review looked where the first didn't, and the three bugs above weren't tried again. Everything was seen in Chromium, in the release build. Each case starts from a new browser.
+
+### Bug
+1. **After the editor is closed, the scene shows a tile that isn't there.** No data is lost.
+   - Input: with the mouse, place Stream by Kofi at H6, so that I6 gets a cross. Click Draw from this on Stream by Ines, paint a pixel, click Close and then Discard, and move the pointer over the scene.
+   - Right: H6 shows Kofi's stream, and I6 keeps its cross. README.md says that "Closing changes nothing", and that a tile is tried in the scene when you "point at a card". No card is pointed at, or shows a focus ring.
+   - Seen: the scene and the close-up show Stream by Ines at H6. I6's cross is gone, though the page says "1 that nothing fits", and so are Lift out and About this tile. It stayed so until something else was clicked. Closing without painting does the same, on a phone too.
+   - Another way in: click Stream by Ines to place it at H6, move the pointer off the list, and press Ctrl+Z. Go to another browser tab and come back. The stream is shown at H6 again, which is a hole.
+
+### For the owner to decide
+- **A crash loses recent work without a word.** Add and place a tile, and kill the browser 30 s later. On reopening, the drawing is gone and its cell is a hole, with no notice. It survived a kill after 70 s, and a normal exit. `stet doc -v storage` says that a killed browser can undo a minute of saves, but README.md doesn't.
+- **Retouching your own tile can take its swaps away.** Draw a tile with Winter swap ticked. Click Draw a tile on it, change a pixel, and add it. The box was unticked without notice, and in any copy of the new tile it can't be ticked. Nor can Upright be unticked once it's added. A swap that was forgotten the first time means painting the tile again. This follows README.md's rule for copies.
+- **Close doesn't ask if the strokes are all in Redo.** Paint, undo every stroke to compare with the original, and press Escape. The editor closes, and the strokes are gone. README.md says that it asks "if there's a stroke to lose".
+- **In high contrast mode (forced colors), the editor's swatches are blank,** all but the chosen one. A ticked artist or terrain also looks just like an unticked one.
+- **Many drawn tiles make Fill all worse on an empty scene,** which the generated tiles alone can finish. With 200 grass tiles of 32 looks, each with one light or dark fleck on every side, it left 1 or 2 holes in 3 runs of 8. With 200 whose borders vary more, it froze the page for 2 to 10 s, where README.md measured up to 2 s.
+
+### What was tried, and held
+- A second model, which works on the page's own pictures, beside 40 rounds of random edits that each added a drawn tile. It agreed on the backward search (1,557 looks' green dots, and 62 holes with their warnings), and on the facets' counts and both shelves after 240 changes of filter. It also agreed on the editor's marks, warnings and messages after 240 changes of palette, ticks and Match the borders.
+- Fill all with 1 to 200 drawn tiles finished Harbor village 36 times out of 36. It also joined two and four seasons that were placed apart in an empty scene.
+- Storage that the browser blocks, storage that fills while two tabs are open, and coming back by the Back button after another tab's edit.
+- Files with every entry bad, null fields, both kinds of id, fractional or huge columns, sorted keys, and a drawn tile that was renamed or repeated.
+- Escape in the middle of a stroke, a click outside the editor, its keys after a focused button is disabled, and scrolling by finger on a phone held sideways.
+- 300 rounds of selecting and placing, with no growth in memory or time. With 200 drawn tiles, each move of a stroke took about 45 ms.
