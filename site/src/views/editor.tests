@@ -50,7 +50,7 @@ pub fn add_as(tab: BrowserTab, name: Str) {
   tab.click("Add and place")
 }
 
-fn draw_at(tab: BrowserTab, name: Str) {
+pub fn draw_at(tab: BrowserTab, name: Str) {
   for target in [cell(name), "Draw a tile"] { tab.click(target) }
 }
 

@@ -1,0 +1,92 @@
+// What Undo and Redo do to the drawn tiles.
+import test_tabs { BrowserTab, css, open_tab }
+import ./page {
+  cards, cell, choose_file, contents, library_size, notices, open_with, open_with_drawn, progress,
+  stored_text,
+}
+import ./rules/samples { numbered, scene_with }
+import ./rules/saved { file_text }
+import ./rules/saved_tiles { SavedTiles }
+import ./rules/scene { Scene }
+import ./views/editor { add_as, draw_at, paint }
+
+with test_tabs
+
+fn add_dot(tab: BrowserTab, at: Str, dot: (Int, Int) = (1, 0)) {
+  draw_at(tab, at)
+  paint(tab, [dot])
+  add_as(tab, "Dot")
+}
+
+// The names of the stored drawn tiles, from the oldest.
+fn kept(tab: BrowserTab) -> List<Text> {
+  saved = SavedTiles.read(tab.stored(:local, "drawn") else "") else panic("no text is refused")
+  saved.tiles.map(tile => tile.name)
+}
+
+// Nearly every tile fits an empty scene, and listing just one terrain keeps these tests quick.
+fn open_empty() -> BrowserTab {
+  tab = open_with(Scene())
+  tab.click("Crag")
+  tab
+}
+
+test "a tile that I added outlasts Undo, a later edit and a reload, until I delete it" {
+  set_time_limit(480s)
+  tab = open_tab("/")
+  tab.click("Place Stream by Ines")
+  add_dot(tab, "I6", dot: (8, 8))
+  expect progress(tab) == "9 holes" and library_size(tab) == 336
+  for _ in 0..2 { tab.click("Undo") }
+  expect progress(tab) == "11 holes" and library_size(tab) == 336
+  for _ in 0..2 { tab.click("Redo") }
+  expect contents(tab, "I6") == "Dot by Bram" and library_size(tab) == 336
+
+  for label in ["Undo", "Place Oak by Ines"] { tab.click(label) }
+  tab.reload()
+  tab.click("Browse all")
+  expect cards(tab, "all")[0] == "Dot by Bram"
+  for target in ["About Dot by Bram", "Delete", cell("I6")] { tab.click(target) }
+  expect library_size(tab) == 335
+}
+
+test "undoing a file takes out its tile, and leaves the one that I added after it" {
+  set_time_limit(480s)
+  tab = open_empty()
+  choose_file(tab, file_text(scene_with([(2, 0, numbered(0))])))
+  add_dot(tab, "A1")
+  tab.click(cell("B1"))
+  expect library_size(tab) == 337
+  for _ in 0..2 { tab.click("Undo") }
+  expect progress(tab) == "144 holes" and kept(tab) == ["Dot"]
+  for _ in 0..2 { tab.click("Redo") }
+  expect contents(tab, "A1") == "Dot by Bram" and contents(tab, "C1") == "Sample 0 by Ines"
+  expect library_size(tab) == 337 and notices(tab) == []
+}
+
+test "a file's tile that I add again in the editor is mine, even if that changes nothing" {
+  set_time_limit(480s)
+  tab = open_empty()
+  choose_file(tab, file_text(scene_with([(2, 0, numbered(0))])))
+  draw_at(tab, "C1")
+  for label in ["Add and place", "Undo"] { tab.click(label) }
+  expect progress(tab) == "144 holes" and kept(tab) == ["Sample 0"]
+}
+
+test "an Undo that would pass 200 drawn tiles is refused, and changes nothing" {
+  set_time_limit(960s)
+  tab = open_with_drawn(Scene(), List.filled_by(200, number => numbered(number)))
+  for label in ["Browse all", "About Sample 7 by Ines", "Delete", "Crag"] { tab.click(label) }
+  add_dot(tab, "A1")
+  tab.click("Undo")
+  expect contents(tab, "A1") == "hole" and kept(tab).size == 200 and kept(tab).last() == "Dot"
+
+  before = (stored_text(tab), kept(tab))
+  tab.click("Undo")
+  expect notices(tab)
+    == ["A browser holds up to 200 drawn tiles. Undo would pass that, so nothing was undone."]
+  expect (stored_text(tab), kept(tab)) == before and tab.is_enabled("Undo")
+  for target in ["Redo", cell("B1")] { tab.click(target) }
+  expect contents(tab, "A1") == "Dot by Bram" and library_size(tab) == 535
+  expect tab.is_disabled("Redo")
+}
