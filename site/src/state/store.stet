@@ -1,19 +1,17 @@
 // What the browser keeps, which is one scene and the drawn tiles, and the history of both.
 import storage
-import extra/undo
 import widgets/toasts
 import ../art/starters { Starter }
 import ../rules/drawn { Drawn }
+import ../rules/history { History, Version }
 import ../rules/saved { Saved }
 import ../rules/saved_tiles { SavedTiles }
+import ../rules/tile { TileId }
 import ./generated
 
-pub const undo_steps = 200
 pub const first_starter = Starter.harbor
 
-pub data Version { scene: Saved, drawn: Drawn }
-
-var history = undo.History<Version>.new(max_steps: undo_steps)
+var history = History()
 
 live scene_slot = storage.slot(
   "scene",
@@ -51,7 +49,7 @@ pub live can_redo = @history.can_redo()
 
 // Undo mustn't erase what another tab has done, so a change from there clears the history.
 fn follow_other_tab() {
-  @history.clear()
+  @history = History()
   read_both_again()
 }
 
@@ -64,18 +62,21 @@ fn read_both_again() {
 // Saves `next` as one step of Undo. Returns false if another tab got there first.
 pub fn step(before: Version, next: Version) -> Bool {
   if not save(next) { return false }
-  @history.record(before)
+  @history.record(before, next)
   true
 }
 
+// From now on, no Undo takes this tile out of the library.
+pub fn keep(id: TileId) { @history.keep(id) }
+
 pub fn step_back() {
-  var version = Version { scene: @saved_scene, drawn: @drawn }
-  if @history.undo(edit version) { _ = save(version) }
+  before = @history.undo(Version { scene: @saved_scene, drawn: @drawn }) else return
+  _ = save(before)
 }
 
 pub fn step_forward() {
-  var version = Version { scene: @saved_scene, drawn: @drawn }
-  if @history.redo(edit version) { _ = save(version) }
+  after = @history.redo(Version { scene: @saved_scene, drawn: @drawn }) else return
+  _ = save(after)
 }
 
 // A tab that was frozen may have missed another's save. What was chosen for the old scene may not

@@ -6,6 +6,7 @@ import ../rules/fill
 import ../art/bitmap { Bitmap }
 import ../art/starters { Starter }
 import ../rules/drawn { Drawn, InUse, most_drawn }
+import ../rules/history { Version, undo_steps }
 import ../rules/look { Look }
 import ../rules/reflection { Reflection, are_alike }
 import ../rules/saved { Restored, Saved, file_text }
@@ -15,7 +16,7 @@ import ../rules/survey
 import ../rules/tile { Tile }
 import ./generated
 import ./library
-import ./store { Version, first_starter, undo_steps }
+import ./store { first_starter }
 
 const until_dismissed = 0s
 const no_room = "A browser holds up to {most_drawn} drawn tiles."
@@ -75,7 +76,9 @@ pub fn add_and_put(cell: Cell, look: Look) -> Bool {
     return false
   }
 
-  change_to(@scene.after_putting(cell, look), drawn)
+  if not change_to(@scene.after_putting(cell, look), drawn) { return false }
+  store.keep(look.tile.id)
+  true
 }
 
 fn current_version() -> Version { Version { scene: Saved.of(@scene), drawn: store.drawn } }

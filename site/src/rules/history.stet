@@ -1,0 +1,59 @@
+// Undo and Redo, for the scene and the drawn tiles together.
+import extra/undo
+import ./drawn { Drawn }
+import ./saved { Saved }
+import ./tile { TileId }
+
+pub const undo_steps = 200
+
+pub data Version { scene: Saved, drawn: Drawn }
+
+data Step { version: Version, added: List<TileId> }
+
+// `added` has the tiles that were added in the editor, and haven't been deleted since.
+pub type History { steps: undo.History<Step>, added: List<TileId> = [] }
+
+pub fn History.new() -> History {
+  History { steps: undo.History<Step>.new(max_steps: undo_steps) }
+}
+
+pub fn History.can_undo(self) -> Bool { @steps.can_undo() }
+pub fn History.can_redo(self) -> Bool { @steps.can_redo() }
+
+// Adds a step for a change that has been made.
+pub fn History.record(edit self, before: Version, after: Version) {
+  claim every tile in after.drawn.tiles { @added.has(tile.id) == (old @added).has(tile.id) }
+
+  @steps.record(Step { version: before, added: @added })
+  @added.retain(id => after.drawn.tiles.any(tile => tile.id == id))
+}
+
+// Notes that a tile was added in the editor, which it can be even if a file has brought it already.
+pub fn History.keep(edit self, id: TileId) {
+  claim @added.has(id) and every other in old @added { @added.has(other) }
+
+  if not @added.has(id) { @added.push(id) }
+}
+
+// Returns none if there's no step to undo.
+pub fn History.undo(edit self, now: Version) -> Version? {
+  // A tile that was added in the editor stays, and will at the next Undo too.
+  claim if result is some(before) {
+    every tile in now.drawn.tiles {
+      if (old @added).has(tile.id) { before.drawn.tiles.has(tile) and @added.has(tile.id) }
+    }
+  }
+
+  var step = Step { version: now, added: @added }
+  if not @steps.undo(edit step) { return none }
+  @added = step.added
+  step.version
+}
+
+// Returns none if there's no step to redo.
+pub fn History.redo(edit self, now: Version) -> Version? {
+  var step = Step { version: now, added: @added }
+  if not @steps.redo(edit step) { return none }
+  @added = step.added
+  step.version
+}
