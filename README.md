@@ -29,13 +29,14 @@ One scene is kept in the browser. Undo goes back up to 200 steps, and lasts unti
 - **Marks and warnings** are those that the finished tile's card would have. So a hole isn't stranded if the new tile could fill it, in a turn or swap that's ticked.
 - **Match the borders** gives each marked pixel the color that it touches, and changes no other. It leaves a pixel, and says why, if the palette lacks that color or two neighbors disagree at a corner.
 - **A name** has 1 to 24 characters (Unicode code points), once the spaces at its ends are dropped. A copy starts with its source's name, artist and terrain, and no swaps. It stays upright if its source is, and can have only the palettes that its source permits.
-- **Add and place** is one step of Undo, even if the tile clashes. Closing changes nothing, and asks first if there's a stroke to lose.
+- **Add and place** is one step of Undo, even if the tile clashes. Undoing it restores the cell, and leaves the tile in the library. Closing changes nothing, and asks first if there's a stroke to lose.
 
 A drawn tile is a tile like any other, except that the starters never use one. Its card says "Drawn here", and Browse all lists such tiles first, from the newest. They also come first among equally close fits. They last through a reload and a change of scene, and other tabs get them.
 - **A drawn tile never changes, and no other takes its place.** Two drawn tiles with the same pixels and details are one tile. The details are the name, artist, terrain, palette, swaps and whether it's upright. An unchanged copy of a generated tile is a new tile.
+- **Only Delete takes away a tile that you added in the editor.** No Undo, Redo or later edit does, apart from redoing its Delete. If you've drawn it again since that Delete, it stays.
 - **Delete,** on its sheet, is one step of Undo. It's refused, naming the cells, while the scene uses the tile.
-- **A browser holds up to 200.** Adding a tile or opening a file that would pass that is refused, and changes nothing.
-- **A file carries just the drawn tiles that its scene uses,** and opens with the same pixels in any browser. Opening it adds those that the browser lacks, in the same step of Undo.
+- **A browser holds up to 200.** Adding a tile, opening a file or undoing a Delete that would pass that is refused with a message, and changes nothing.
+- **A file carries just the drawn tiles that its scene uses,** and opens with the same pixels in any browser. Opening it adds those that the browser lacks. Undoing that takes them out again, except any that you've since added in the editor too.
 
 ## A damaged scene
 No part of a stored or opened scene is dropped without the page saying so.

@@ -35,22 +35,31 @@ pub fn History.keep(edit self, id: TileId) {
   if not @added.has(id) { @added.push(id) }
 }
 
-// Returns none if there's no step to undo.
+pub data NoRoom {}
+
+// Returns none if there's no step to undo. Fails if the tiles that stay leave no room for one that
+// would come back.
 pub fn History.undo(edit self, now: Version) -> Version? {
   // A tile that was added in the editor stays, and will at the next Undo too.
-  claim if result is some(before) {
+  claim if succeeds and result is some(before) {
     every tile in now.drawn.tiles {
       if (old @added).has(tile.id) { before.drawn.tiles.has(tile) and @added.has(tile.id) }
     }
   }
 
-  var step = Step { version: now, added: @added }
-  if not @steps.undo(edit step) { return none }
-  @added = step.added
-  step.version
+  claim if fails { identical(self, old self) }
+
+  var steps = @steps, step = Step { version: now, added: @added }
+  if not steps.undo(edit step) { return none }
+  kept = now.drawn.tiles.filter(tile => @added.has(tile.id))
+  drawn = step.version.drawn.after_adding(kept) else fail NoRoom {}
+  @steps = steps
+  for id in step.added { @keep(id) }
+  Version { ..step.version, drawn }
 }
 
-// Returns none if there's no step to redo.
+// Returns none if there's no step to redo. This goes back to just what an Undo left, so it takes
+// away only a tile that the step deleted.
 pub fn History.redo(edit self, now: Version) -> Version? {
   var step = Step { version: now, added: @added }
   if not @steps.redo(edit step) { return none }

@@ -53,6 +53,7 @@ fn Model.change(edit self, move: Move) -> Bool {
 
   if @placed != before or effect != :nothing {
     @past.push((before, effect))
+    if @past.size > 200 { _ = @past.remove(0) }
     @future.clear()
   }
 
@@ -104,8 +105,11 @@ fn play(moves: [Move], room: Int) {
   for move in moves {
     match move {
       :undo => {
-        _ = model.undo()
-        if history.undo(now) is some(before) { now = before }
+        if not model.undo() {
+          expect history.undo(now) fails NoRoom {}
+        } else if history.undo(now) is some(before) {
+          now = before
+        }
       }
       :redo => {
         model.redo()

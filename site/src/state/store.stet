@@ -2,14 +2,15 @@
 import storage
 import widgets/toasts
 import ../art/starters { Starter }
-import ../rules/drawn { Drawn }
-import ../rules/history { History, Version }
+import ../rules/drawn { Drawn, most_drawn }
+import ../rules/history { History, NoRoom, Version }
 import ../rules/saved { Saved }
 import ../rules/saved_tiles { SavedTiles }
 import ../rules/tile { TileId }
 import ./generated
 
 pub const first_starter = Starter.harbor
+pub const no_room = "A browser holds up to {most_drawn} drawn tiles."
 
 var history = History()
 
@@ -70,8 +71,12 @@ pub fn step(before: Version, next: Version) -> Bool {
 pub fn keep(id: TileId) { @history.keep(id) }
 
 pub fn step_back() {
-  before = @history.undo(Version { scene: @saved_scene, drawn: @drawn }) else return
-  _ = save(before)
+  before = @history.undo(Version { scene: @saved_scene, drawn: @drawn }) catch NoRoom(_) {
+    toasts.show("{no_room} Undo would pass that, so nothing was undone.", kind: :error)
+    return
+  }
+
+  if before is some(version) { _ = save(version) }
 }
 
 pub fn step_forward() {

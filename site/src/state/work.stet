@@ -5,7 +5,7 @@ import widgets/toasts
 import ../rules/fill
 import ../art/bitmap { Bitmap }
 import ../art/starters { Starter }
-import ../rules/drawn { Drawn, InUse, most_drawn }
+import ../rules/drawn { Drawn, InUse }
 import ../rules/history { Version, undo_steps }
 import ../rules/look { Look }
 import ../rules/reflection { Reflection, are_alike }
@@ -16,10 +16,9 @@ import ../rules/survey
 import ../rules/tile { Tile }
 import ./generated
 import ./library
-import ./store { first_starter }
+import ./store { first_starter, no_room }
 
 const until_dismissed = 0s
-const no_room = "A browser holds up to {most_drawn} drawn tiles."
 
 live restored = store.saved_scene.restore(library.tiles)
 pub live scene = @restored.scene
@@ -69,7 +68,8 @@ fn names_of(cells: [Cell]) -> Text { cells.map(cell => cell.name()).join(", ") }
 // Putting none lifts out the cell's tile.
 pub fn put(cell: Cell, look: Look?) { _ = change_to(@scene.after_putting(cell, look), store.drawn) }
 
-// Adds a drawn tile to the library and places it, as one step. Returns false if that's refused.
+// Adds a drawn tile to the library and places it. Undo takes back only the placing. Returns false if
+// it's refused.
 pub fn add_and_put(cell: Cell, look: Look) -> Bool {
   drawn = store.drawn.after_adding([look.tile]) else {
     toasts.show("{no_room} Delete one to make room for this.", kind: :error)

@@ -263,7 +263,8 @@ test "two tabs draw at once, and both tiles are kept" {
   }
 
   second.click("Undo")
-  expect library_size(first) == 336 and contents(first, "B5") == "One by Bram"
+  expect library_size(first) == 337 and contents(first, "I6") == "hole"
+  expect contents(first, "B5") == "One by Bram"
   expect notices(first) == [] and first.is_disabled("Undo")
 }
 
@@ -295,7 +296,7 @@ test "a near fit is mended into the tile that was missing, in one step of Undo" 
   expect progress(tab) == "9 holes" and library_size(tab) == 336
   expect tab.stored(:local, "drawn") == SavedTiles { tiles: [tuft()] }.text()
   tab.click("Undo")
-  expect progress(tab) == "10 holes · 1 that nothing fits" and library_size(tab) == 335
+  expect progress(tab) == "10 holes" and library_size(tab) == 336
   tab.click("Redo")
   tab.reload()
   expect contents(tab, "I6") == "Tuft by Ines"
