@@ -315,3 +315,30 @@ test "a copy starts from the turn and palette that its card shows" {
   expect tab.is_enabled("Spring") and tab.is_enabled("Upright")
   expect tab.count(css(".permits :checked")) == 0
 }
+
+fn asks_at_reload(tab: BrowserTab) -> Bool {
+  before = tab.browser_messages().size
+  tab.reload()
+  tab.browser_messages()[before..] == ["Leave site?"]
+}
+
+test "a reload asks first while there's a drawing to lose, and not once it's discarded or added" {
+  set_time_limit(240s)
+  tab = open_tab("/")
+  draw_at(tab, "I6")
+  expect not asks_at_reload(tab)
+  endings: List<(List<Text>, Bool)> = [
+    ([], true),
+    (["Close"], true),
+    (["Close", "Cancel"], true),
+    (["Close", "Discard"], false),
+    (["Add and place"], false),
+  ]
+  for (labels, asks) in endings {
+    draw_at(tab, "I6")
+    paint(tab, [(8, 8)])
+    tab.type("Name", "Dot")
+    for label in labels { tab.click(label) }
+    expect (labels, asks_at_reload(tab)) == (labels, asks)
+  }
+}
