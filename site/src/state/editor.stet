@@ -1,4 +1,5 @@
 // The tile that's being drawn. Nothing here is saved until it's added.
+import router
 import extra/undo
 import widgets/dialog
 import ../rules/borders
@@ -9,6 +10,8 @@ import ../rules/scene { Cell, Scene, all_cells }
 import ../rules/tile { Drawing }
 import ./finder
 import ./work
+
+const question = "Discard your drawing?"
 
 // The cell that's being drawn for, while the editor is open.
 pub var cell: Cell? = none
@@ -28,6 +31,16 @@ var history = undo.History<Drawing>.new()
 
 pub live can_undo = @history.can_undo()
 pub live can_redo = @history.can_redo()
+
+// A stroke that's under way counts, though it isn't in the history yet.
+live has_stroke_to_lose = @cell is not none
+  and (@can_undo or (@stroke is some(stroke) and stroke.before != @draft.drawing))
+
+task ask_before_leaving {
+  run while @has_stroke_to_lose
+
+  await router.ask_before_leaving(question)
+}
 
 pub fn open(for_cell: Cell, start: Draft) {
   @cell = for_cell
@@ -113,9 +126,8 @@ pub action close() {
   skip if running
 
   end_stroke()
-  if @can_undo {
+  if @has_stroke_to_lose {
     detail = "It hasn't been added to the library."
-    question = "Discard your drawing?"
     if not await dialog.confirm(question, detail: detail, accept: "Discard", is_destructive: true) {
       return
     }
