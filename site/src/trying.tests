@@ -1,6 +1,7 @@
 // When a card's tile is tried in the scene, and when the scene shows just what's placed.
+import random { Rng }
 import test_tabs { BrowserTab, css, open_tab }
-import ./page { cell }
+import ./page { cards, cell }
 import ./views/editor { paint }
 
 with test_tabs
@@ -56,4 +57,118 @@ test "a card that's redrawn on another shelf has lost the keys, and isn't tried"
   expect tried(tab) == "Grass by Ines"
   tab.press("ctrl+z")
   expect tab.count(css(".offer:focus-within")) == 0 and tried(tab) is none
+}
+
+// The card that matches `state`, as in "Lane by Ines".
+fn card_with(tab: BrowserTab, state: Str) -> Text? {
+  parts = tab.texts(css(".offer{state} :is(.name, .artist)"))
+  if parts.is_empty() { none } else { parts.join(" by ") }
+}
+
+type Step =
+  | point
+  | point_away
+  | place
+  | turn
+  | draw
+  | tab_on
+  | tab_back
+  | first_card
+  | enter
+  | help
+  | undo
+  | redo
+  | leave
+
+// Returns whether the keys were the last to move the focus or press a button.
+fn take_step(tab: BrowserTab, step: Step, had_keys: Bool, edit rng: Rng) -> Bool {
+  title = rng.choice(cards(tab, "shelf")) else panic("some are listed")
+  match step {
+    :point => {
+      tab.hover(css("h1"))
+      tab.hover("Place {title}")
+      expect tried(tab) == title
+    }
+    :point_away => tab.hover(cell("A1"))
+    :place | :turn | :draw => {
+      arrow = "Next look of {title}"
+      if step == :draw {
+        tab.click("Draw from this {title}")
+      } else {
+        tab.click(if step == :turn and tab.is_visible(arrow) { arrow } else { "Place {title}" })
+      }
+
+      if step == :draw and rng.chance(0.5) { tab.click("Close") }
+      if tab.count(css("dialog")) > 0 { tab.press("escape") }
+      return false
+    }
+    :tab_on | :tab_back | :first_card => {
+      tab.press(match step {
+        :tab_on => "tab"
+        :tab_back => "shift+tab"
+        else => "t"
+      })
+
+      if card_with(tab, ":focus-within") is some(focused) { expect tried(tab) == focused }
+      return true
+    }
+    :enter => {
+      if card_with(tab, ":focus-within") is none { return had_keys }
+      tab.press("enter")
+      if tab.count(css("dialog")) == 0 { return true }
+      if rng.chance(0.5) {
+        tab.click("Close")
+        return false
+      }
+
+      tab.press("escape")
+    }
+    :help => for key in ["?", "escape"] { tab.press(key) }
+    :undo => tab.press("ctrl+z")
+    :redo => tab.press("ctrl+shift+z")
+    :leave => visit_another_tab(tab)
+  }
+
+  had_keys
+}
+
+// Undoing the first stream changes which cards there are for I6, and their shelves.
+test "the scene shows what's placed, unless the pointer or the keys are on a card" {
+  set_time_limit(480s)
+  var rng = random.new(each(1, 2, 3)), has_keys = false
+  tab = open_tab("/")
+  for target in ["Place Stream by Kofi", cell("I6"), "Ines", "Kofi", "Meadow", "River"] {
+    tab.click(target)
+  }
+
+  for _ in 0..4 {
+    for step in rng.sample(Step.all[..] + [Step.point_away, :undo, :leave], Step.all.size + 3) {
+      has_keys = take_step(tab, step, has_keys, edit rng)
+      shown = tried(tab) else continue
+      is_pointed_at = card_with(tab, ":hover") == shown
+      is_keyed = has_keys and card_with(tab, ":focus-within") == shown
+      expect (step, is_pointed_at or is_keyed) == (step, true)
+    }
+  }
+}
+
+test "a card that the keys are trying is tried again after a dialog, or another browser tab" {
+  set_time_limit(120s)
+  tab = open_tab("/")
+  tab.press("t")
+  first = tried(tab)
+  expect first is not none
+  for key in ["?", "escape"] { tab.press(key) }
+  expect tried(tab) == first
+  visit_another_tab(tab)
+  expect tried(tab) == first
+
+  for _ in 0..3 {
+    if tab.count(css(".draw:focus")) == 0 { tab.press("tab") }
+  }
+
+  tab.press("enter")
+  expect tab.count(css(".editor")) == 1 and tried(tab) is none
+  tab.press("escape")
+  expect tried(tab) == first
 }
