@@ -103,13 +103,16 @@ fn take_step(tab: BrowserTab, step: Step, had_keys: Bool, edit rng: Rng) -> Bool
       return false
     }
     :tab_on | :tab_back | :first_card => {
+      // The keys may scroll a card from under a resting pointer, which then has the last word.
+      is_pointer_away = card_with(tab, ":hover") is none
       tab.press(match step {
         :tab_on => "tab"
         :tab_back => "shift+tab"
         else => "t"
       })
 
-      if card_with(tab, ":focus-within") is some(focused) { expect tried(tab) == focused }
+      focused = card_with(tab, ":focus-within")
+      if is_pointer_away and focused is not none { expect tried(tab) == focused }
       return true
     }
     :enter => {

@@ -24,8 +24,12 @@ pub var filters = Filters {}
 // The look that each card has been stepped to, by its tile's id.
 var chosen_looks = Map<TileId, Look>()
 
-// The id of the tile whose card has the pointer or the focus.
-var pointed_at: TileId? = none
+// The id of the tile whose card is being tried, by the pointer or the keys.
+pub var pointed_at: TileId? = none
+
+// The card that has the focus or had it last, and whether the keys are trying it.
+var last_focused: TileId? = none
+var has_keys = false
 
 live candidates = if @selected is some(cell) {
   search.search(library.looks, work.scene, cell)
@@ -57,15 +61,29 @@ pub live placed: Candidate? = if @selected is some(cell) and work.scene.at(cell)
 
 pub fn point_at(tile_id: TileId?) { @pointed_at = tile_id }
 
+pub fn set_has_keys(are_on_card: Bool) { @has_keys = are_on_card }
+
+// The browser gives a card the focus back when a dialog closes, or its tab is shown again. That
+// tries the card only if the keys were trying it.
+pub fn focus_on(tile_id: TileId) {
+  if @has_keys or @last_focused != tile_id { @pointed_at = tile_id }
+  @last_focused = tile_id
+}
+
+fn end_preview() {
+  @pointed_at = none
+  @has_keys = false
+}
+
 // The preview ends, or after an undo it would look as if the tile were still there.
 pub fn place(cell: Cell, look: Look) {
   work.put(cell, look)
-  @pointed_at = none
+  end_preview()
 }
 
 pub fn select(cell: Cell?) {
   @selected = cell
-  @pointed_at = none
+  end_preview()
   @chosen_looks.clear()
   Window.scroll("results", 0, 0)
 }
