@@ -111,3 +111,19 @@ test "in the whole library, a card shows the look that it's turned to, and opens
   expect tab.texts(css(".about .muted")) == ["Road · Turned right"]
   expect tab.attribute(css(".portrait img"), "src") == turned
 }
+
+test "a card keeps its look through the filters, and another click on its cell" {
+  set_time_limit(120s)
+  tab = open_tab("/")
+  for target in [cell("I6"), "Next look of Road end by Ines"] { tab.click(target) }
+  chosen: List<Text> = ["Road end Ines Mirrored, turned left 2/4 Draw from this"]
+  tab.type("Most pixels off", "9")
+  expect tab.texts(css(road_end)) == chosen
+  for target in ["Palette swaps", "Reset filters", cell("I6")] {
+    tab.click(target)
+    expect tab.texts(css(road_end)) == chosen
+  }
+
+  tab.click("Place Road end by Ines")
+  expect tab.texts(css(".notes .muted")) == ["Road · Mirrored, turned left"]
+}
