@@ -92,6 +92,7 @@ test "Fill all keeps what was there, saves what it adds, and counts truly" {
 type Step =
   | pick_hole
   | pick_cell
+  | pick_again
   | next_hole
   | browse
   | point
@@ -121,8 +122,8 @@ data Model {
 }
 
 fn Model.select(edit self, cell: Cell?) {
+  if cell != @selected { @turned_to.clear() }
   @selected = cell
-  @turned_to.clear()
 }
 
 fn Model.put(edit self, cell: Cell, look: Look?) {
@@ -150,7 +151,9 @@ fn Model.reflect(edit self, is_mirror: Bool) {
 
   @past.push(replace(edit @scene, next))
   @future.clear()
-  if @selected is some(cell) { @select(across_from(cell, is_mirror)) }
+  cell = across_from(@selected else return, is_mirror)
+  @select(cell)
+  if @scene.at(cell) is some(look) { _ = @turned_to.swap_remove(look.tile.id) }
 }
 
 fn across_from(cell: Cell, is_mirror: Bool) -> Cell {
@@ -187,6 +190,7 @@ fn Model.take_step(edit self, tab: BrowserTab, step: Step, edit rng: Rng) -> Boo
       tab.click(page.cell(name_of(cell)))
       @select(cell)
     }
+    :pick_again => tab.click(page.cell(name_of(@selected else return false)))
     :next_hole => {
       tab.click("Next hole")
       @select(survey.next_hole(@scene, @selected))
@@ -250,24 +254,20 @@ fn Model.take_step(edit self, tab: BrowserTab, step: Step, edit rng: Rng) -> Boo
     :turns => {
       tab.click("Turns")
       @filters.allows_turns = not @filters.allows_turns
-      @turned_to.clear()
     }
     :swaps => {
       tab.click("Palette swaps")
       @filters.allows_recolors = not @filters.allows_recolors
-      @turned_to.clear()
     }
     :tolerance => {
       if @selected is none { return false }
       @filters.tolerance = (@filters.tolerance + rng.between(1, 15)) % 16
       tab.type("Most pixels off", "{@filters.tolerance}")
-      @turned_to.clear()
     }
     :reset => {
       if @filters == (Filters {}) { return false }
       tab.click("Reset filters")
       @filters = Filters {}
-      @turned_to.clear()
     }
     :reload => {
       tab.reload()
@@ -339,6 +339,27 @@ fn play(starter: Starter, seed: Int, drawn: [Frozen<Tile>] = []) {
   }
 
   expect untaken == []
+}
+
+// B5 is in the middle row, so a flip leaves it selected.
+const steps_that_keep_b5: List<Step> = [
+  :pick_again, :point, :place, :lift, :flip, :undo, :redo, :artist, :terrain, :turns, :swaps,
+  :tolerance, :reset,
+]
+
+// A session seldom turns a card and then stays in its cell, so this turns some before every step.
+test "while its cell stays selected, a card keeps its look whenever that's listed" {
+  set_time_limit(480s)
+  library = all_looks(collective.draw_library())
+  var rng = random.new(6), model = opened(library, Starter.harbor.lay(library))
+  tab = open_with(model.scene)
+  tab.click(page.cell("B5"))
+  model.select(Cell { column: 1, row: 4 })
+  for step in steps_that_keep_b5 + steps_that_keep_b5.reversed() {
+    for each in [Step.turn_card, :turn_card, step] { _ = model.take_step(tab, each, edit rng) }
+    tab.hover(css("h1"))
+    model.expect_shown(tab, edit rng)
+  }
 }
 
 test "a session in the harbor agrees with the model" {
