@@ -7,9 +7,12 @@ A pixel art tile library that you search by clicking a hole in a scene. It has 3
     stet prove             # proves the claims
     stet release --scripts # writes the site to site/dist
 
+## An open question
+A flip leaves a cell in row 5 selected, and two of the owner's rules then meet on the card of the tile that's there. One says that it says "Placed" after a flip, and the other that a card keeps the look that was chosen. That one card shows the placed look, as it does in every other row. All the other cards keep their choices. Should it keep its choice too?
+
 ## Using it
 - **Click a hole** to list its exact fits and then its near fits, whose wrong pixels are pink. Click a placed tile to replace it or lift it out.
-- **Point at a card** to try it in the scene, and click to place it. Its arrows step through the turns and palettes that fit, and it keeps your choice while that look is listed. Amber stripes warn of a hole that nothing could then fill.
+- **Point at a card** to try it in the scene, and click to place it. Its arrows step through the turns and palettes that fit, and it keeps your choice while its cell stays selected and that look is listed, whatever the filters do. Selecting another cell starts the cards over. Amber stripes warn of a hole that nothing could then fill.
 - **The scene shows the tiles that are placed, unless the pointer or the keys are on a card.** The keys get there by Tab or `t`, and placing a tile, selecting a cell or any click takes them off. So closing a dialog, or coming back to the tab, tries a card only if the keys were trying it.
 - **Narrow the list** by artist and terrain, switch off turns or palette swaps, or set how near is near.
 - **Browse all** and click a tile to search backward, for the holes that it fits.

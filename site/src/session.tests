@@ -1,7 +1,7 @@
 // Drives the page beside a plain model of its state, and reads it all back after each step.
 import json
 import random { Rng }
-import test_tabs { BrowserTab, css }
+import test_tabs { BrowserTab, css, wait }
 import ./art/collective
 import ./art/starters { Starter }
 import ./rules/drawn { sealed }
@@ -180,6 +180,12 @@ fn toggled<T: Equal + Copy + Owned>(chosen: [T], choice: T) -> List<T> {
   if chosen.has(choice) { chosen.filter(other => other != choice) } else { chosen + [choice] }
 }
 
+// The clock stands still between steps, so two clicks could make a double one, which zooms in.
+fn click_cell(tab: BrowserTab, cell: Cell) {
+  wait(1s)
+  tab.click(page.cell(name_of(cell)))
+}
+
 // Takes a step in both. Returns false if it can't be taken just now.
 fn Model.take_step(edit self, tab: BrowserTab, step: Step, edit rng: Rng) -> Bool {
   listed = offers.offers(@candidates(), @filters)
@@ -187,10 +193,10 @@ fn Model.take_step(edit self, tab: BrowserTab, step: Step, edit rng: Rng) -> Boo
     :pick_hole | :pick_cell => {
       cell =
         rng.choice(if step == :pick_hole { @scene.holes() } else { all_cells }) else return false
-      tab.click(page.cell(name_of(cell)))
+      click_cell(tab, cell)
       @select(cell)
     }
-    :pick_again => tab.click(page.cell(name_of(@selected else return false)))
+    :pick_again => click_cell(tab, @selected else return false)
     :next_hole => {
       tab.click("Next hole")
       @select(survey.next_hole(@scene, @selected))
@@ -356,8 +362,11 @@ test "while its cell stays selected, a card keeps its look whenever that's liste
   tab.click(page.cell("B5"))
   model.select(Cell { column: 1, row: 4 })
   for step in steps_that_keep_b5 + steps_that_keep_b5.reversed() {
-    for each in [Step.turn_card, :turn_card, step] { _ = model.take_step(tab, each, edit rng) }
-    tab.hover(css("h1"))
+    for each in [Step.turn_card, :turn_card, step] {
+      _ = model.take_step(tab, each, edit rng)
+      tab.hover(css("h1"))
+    }
+
     model.expect_shown(tab, edit rng)
   }
 }

@@ -1,6 +1,7 @@
 // The search. Its results are all derived, so they can't fall behind the scene.
 import ../rules/look { Look }
 import ../rules/offers { Filters, Offer }
+import ../rules/reflection { Reflection }
 import ../rules/scene { Cell }
 import ../rules/search { Candidate }
 import ../rules/shelves { shelve }
@@ -82,10 +83,18 @@ pub fn place(cell: Cell, look: Look) {
 }
 
 pub fn select(cell: Cell?) {
+  if cell != @selected { @chosen_looks.clear() }
   @selected = cell
   end_preview()
-  @chosen_looks.clear()
   Window.scroll("results", 0, 0)
+}
+
+// The selection goes with its cell, and its tile's card shows how it now lies, even if that cell is
+// the one that was selected.
+pub fn follow(how: Reflection) {
+  cell = how.of_cell(@selected else return)
+  select(cell)
+  if work.scene.at(cell) is some(look) { _ = @chosen_looks.swap_remove(look.tile.id) }
 }
 
 pub fn select_next_hole() { select(survey.next_hole(work.scene, @selected)) }
@@ -105,11 +114,7 @@ pub fn step(offer: Offer, change: Int) {
   @pointed_at = offer.tile_id
 }
 
-// The filters may let a better way through, so each card starts over.
-pub fn set_filters(next: Filters) {
-  @filters = next
-  @chosen_looks.clear()
-}
+pub fn set_filters(next: Filters) { @filters = next }
 
 pub fn toggle_artist(artist: Artist) { toggle(edit @filters.artists, artist) }
 pub fn toggle_terrain(terrain: Terrain) { toggle(edit @filters.terrains, terrain) }

@@ -56,7 +56,7 @@ action open_file(file: File) {
 }
 
 fn reflect(how: Reflection) {
-  if work.reflect(how) and finder.selected is some(cell) { finder.select(how.of_cell(cell)) }
+  if work.reflect(how) { finder.follow(how) }
 }
 
 view SceneMenu() {
