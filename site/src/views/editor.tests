@@ -317,6 +317,42 @@ test "a copy starts from the turn and palette that its card shows" {
   expect tab.count(css(".permits :checked")) == 0
 }
 
+fn ticks(tab: BrowserTab) -> List<Text> { tab.texts(css(".permits label:has(:checked)")) }
+
+test "retouching my own tile keeps its swaps, which I can untick" {
+  set_time_limit(480s)
+  tab = open_with(Scene())
+  tab.click("Meadow")
+  draw_at(tab, "A1")
+  paint(tab, [(1, 0)])
+  tab.click("Winter swap")
+  add_as(tab, "Dot")
+  tab.click("Draw a tile")
+  expect ticks(tab) == ["Winter swap"]
+  expect tab.is_disabled("Autumn swap") and tab.is_disabled("Spring swap")
+  paint(tab, [(8, 8)])
+  for target in ["Add and place", cell("B1")] { tab.click(target) }
+  expect library_size(tab) == 337
+
+  tab.click("Browse all")
+  for at in 1..=2 {
+    tab.click(css(".offer:nth-child({at}):has(.drawn-here) .pick"))
+    expect tab.is_visible("16 different looks")
+    tab.click("Close")
+  }
+
+  tab.click(cell("P9"))
+  dot = ".offer:nth-child(1):has(.drawn-here)"
+  tab.click(css("{dot} [aria-label^=Previous]"))
+  tab.click(css("{dot} .draw"))
+  expect tab.texts(css(".segmented [aria-pressed=true]")) == ["Winter"]
+  expect ticks(tab) == ["Summer swap"]
+  for label in ["Summer swap", "Add and place", "About this tile"] { tab.click(label) }
+  expect tab.is_visible("8 different looks")
+  for label in ["Close", "Draw from this Grass by Ines"] { tab.click(label) }
+  expect ticks(tab) == []
+}
+
 fn asks_at_reload(tab: BrowserTab) -> Bool {
   before = tab.browser_messages().size
   tab.reload()
