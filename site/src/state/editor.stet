@@ -33,8 +33,8 @@ pub live can_undo = @history.can_undo()
 pub live can_redo = @history.can_redo()
 
 // A stroke that's under way counts, though it isn't in the history yet.
-live has_stroke_to_lose = @cell is not none
-  and (@can_undo or (@stroke is some(stroke) and stroke.before != @draft.drawing))
+live has_stroke_to_lose =
+  @cell is not none and (@can_undo or (@stroke is some(stroke) and stroke.before != @draft.drawing))
 
 task ask_before_leaving {
   run while @has_stroke_to_lose

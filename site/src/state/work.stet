@@ -68,8 +68,8 @@ fn names_of(cells: [Cell]) -> Text { cells.map(cell => cell.name()).join(", ") }
 // Putting none lifts out the cell's tile.
 pub fn put(cell: Cell, look: Look?) { _ = change_to(@scene.after_putting(cell, look), store.drawn) }
 
-// Adds a drawn tile to the library and places it. Undo takes back only the placing. Returns false if
-// it's refused.
+// Adds a drawn tile to the library and places it. Undo takes back only the placing. Returns false
+// if it's refused.
 pub fn add_and_put(cell: Cell, look: Look) -> Bool {
   drawn = store.drawn.after_adding([look.tile]) else {
     toasts.show("{no_room} Delete one to make room for this.", kind: :error)

@@ -23,7 +23,10 @@ var shows_help = false
 pub fn show_help() { @shows_help = true }
 
 pub fn press(event: KeyEvent) {
-  if event.key == "Tab" and not (event.ctrl or event.alt or event.meta) { finder.set_has_keys(true) }
+  if event.key == "Tab" and not (event.ctrl or event.alt or event.meta) {
+    finder.set_has_keys(true)
+  }
+
   deed = @listener.press(event, commands) else return
   match deed {
     :next_hole => finder.select_next_hole()
