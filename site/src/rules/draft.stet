@@ -44,7 +44,11 @@ pub fn Draft.for_cell(scene: Scene, cell: Cell) -> Draft {
 
 // The copy is drawn in the look's turn and palette.
 pub fn Draft.copy_of(look: Look) -> Draft {
-  claim result.source == look.tile and result.swaps.is_empty()
+  claim result.source == look.tile
+  claim every palette: Palette {
+    result.swaps.has(palette) == (look.tile.is_drawn() and look.tile.permits(:unturned, palette))
+  }
+
   claim every pixel: Pixel {
     result.palette.color(result.drawing[pixel.index()]) == look.picture[pixel.index()]
   }
@@ -114,6 +118,25 @@ fn Draft.look(self) -> Look {
   })
 
   Look.of(Frozen.of(tile), :unturned, @palette) else panic("a tile may be used as it was drawn")
+}
+
+// Unless a box is changed, a retouched drawn tile can do all that its source could, whichever
+// palette it's finished in.
+pub proof fn retouching_loses_nothing(look: Look, drawing: Drawing, finished_in: Palette) {
+  require look.tile.is_drawn()
+  claim every turn: Turn {
+    every palette: Palette {
+      retouched(look, drawing, finished_in).permits(turn, palette)
+        == look.tile.permits(turn, palette)
+    }
+  }
+}
+
+spec fn retouched(look: Look, drawing: Drawing, palette: Palette) -> Frozen<Tile> {
+  var draft = Draft.copy_of(look)
+  draft.drawing = drawing
+  draft.set_palette(palette)
+  draft.look().tile
 }
 
 pub fn Draft.has_name(self) -> Bool { is_name(unicode.trim(@name)) }
