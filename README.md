@@ -32,7 +32,7 @@ One scene is kept in the browser. Undo goes back up to 200 steps, and lasts unti
 - **Paint** by clicking or dragging, with one palette's 29 colors, or pick a color up from the drawing. The editor's own Undo takes back a stroke or a match of the borders. Changing the palette recolors the drawing, and isn't a step.
 - **Marks and warnings** are those that the finished tile's card would have. So a hole isn't stranded if the new tile could fill it, in a turn or swap that's ticked.
 - **Match the borders** gives each marked pixel the color that it touches, and changes no other. It leaves a pixel, and says why, if the palette lacks that color or two neighbors disagree at a corner.
-- **A name** has 1 to 24 characters (Unicode code points), once the spaces at its ends are dropped. A copy starts with its source's name, artist and terrain, and no swaps. It stays upright if its source is, and can have only the palettes that its source permits.
+- **A name** has 1 to 24 characters (Unicode code points), once the spaces at its ends are dropped. A copy starts with its source's name, artist and terrain. A copy of a drawn tile starts with every palette that its source permits ticked, and a copy of a generated tile with no swaps. Any copy stays upright if its source is, and can have only the palettes that its source permits.
 - **Add and place** is one step of Undo, even if the tile clashes. Undoing it restores the cell, and leaves the tile in the library. Closing changes nothing, and asks first if there's a stroke to lose. Just then, the browser also asks before a reload, or before you leave the page.
 
 A drawn tile is a tile like any other, except that the starters never use one. Its card says "Drawn here", and Browse all lists such tiles first, from the newest. They also come first among equally close fits. They last through a reload and a change of scene, and other tabs get them.

@@ -42,9 +42,9 @@ pub fn Draft.for_cell(scene: Scene, cell: Cell) -> Draft {
   }
 }
 
-// The copy is drawn in the look's turn and palette.
+// The copy is drawn in the look's turn and palette. One of a drawn tile starts with all its swaps.
 pub fn Draft.copy_of(look: Look) -> Draft {
-  claim result.source == look.tile
+  claim result.source == look.tile and result.is_upright == look.tile.is_upright
   claim every palette: Palette {
     result.swaps.has(palette) == (look.tile.is_drawn() and look.tile.permits(:unturned, palette))
   }
@@ -65,6 +65,7 @@ pub fn Draft.copy_of(look: Look) -> Draft {
     artist: tile.artist,
     terrain: tile.terrain,
     palette: look.palette,
+    swaps: if tile.is_drawn() { [tile.palette] + tile.swaps } else { [] },
     is_upright: tile.is_upright,
     source: tile,
   }
@@ -95,6 +96,11 @@ fn Draft.look(self) -> Look {
   claim result.tile.is_drawn()
   claim every pixel: Pixel {
     result.picture[pixel.index()] == @palette.color(@drawing[pixel.index()])
+  }
+
+  claim result.tile.is_upright == @is_upright
+  claim every palette: Palette {
+    result.tile.permits(:unturned, palette) == (palette == @palette or @swaps.has(palette))
   }
 
   // Nothing can be done to a copy that couldn't be done to its source.

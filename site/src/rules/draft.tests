@@ -4,7 +4,7 @@ import ./turn { Turn }
 
 fn blank() -> Draft { Draft.for_cell(Scene(), middle) }
 
-test "a copy starts as the look was shown, with its source's details and no swaps" {
+test "a copy of a generated tile starts as its look was shown, with its details and no swaps" {
   source = dotted([(2, 0), (5, 9)], artist: :yuki, terrain: :crag, swaps: [:winter])
   look = Look.of(source, each(Turn.all), :winter) else panic("it's permitted")
   copied = Draft.for_cell(Scene().after_putting(middle, look), middle).look()
