@@ -16,6 +16,9 @@ with test_tabs
 
 const question = "Discard your drawing?"
 
+const no_room =
+  "A browser holds up to 200 drawn tiles. There's no room for another until one is deleted."
+
 // Where the middle of the tile's pixel (x, y) is in the canvas.
 fn spot(tab: BrowserTab, x: Int, y: Int) -> (F64, F64) {
   scale = tab.bounding_box(css(".canvas")).width / 24.0
@@ -249,6 +252,20 @@ test "with 200 drawn tiles, another is refused and stays in the editor, but one 
 
   for label in ["Undo stroke", "Add and place"] { tab.click(label) }
   expect contents(tab, "B5") == "Sample 7 by Ines" and library_size(tab) == 535
+}
+
+test "with 200 drawn tiles, the editor says that there's no room before any stroke" {
+  set_time_limit(480s)
+  tab = open_with_drawn(Scene(), List.filled_by(200, number => numbered(number)))
+  tab.click("Crag")
+  draw_at(tab, "A1")
+  expect tab.has_text(css(".editor"), no_room)
+  for label in ["Close", "Reset filters", "Browse all", "About Sample 7 by Ines", "Delete"] {
+    tab.click(label)
+  }
+
+  draw_at(tab, "A1")
+  expect not tab.has_text(css(".editor"), no_room)
 }
 
 test "two tabs draw at once, and both tiles are kept" {
