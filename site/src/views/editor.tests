@@ -268,6 +268,37 @@ test "with 200 drawn tiles, the editor says that there's no room before any stro
   expect not tab.has_text(css(".editor"), no_room)
 }
 
+test "the editor shows that there's no room just when a new tile would be refused" {
+  set_time_limit(960s)
+  tiles = List.filled_by(200, number => numbered(number))
+  tab = open_with_drawn(harbor_with_stream(), tiles[..199])
+  tab.resize(320, 640)
+  tab.click(cell("I6"))
+
+  // Another tab changes the count while the editor is open, and then this one adds the 200th.
+  rounds: List<(Text, Int?, Bool)> = [
+    ("Draw a tile", some(200), true),
+    ("Draw a tile", some(199), false),
+    ("Draw from this Grass by Ines", none, true),
+  ]
+  for (opener, stored_count, is_full) in rounds {
+    tab.click(opener)
+    if stored_count is some(count) {
+      tab.store(:local, "drawn", SavedTiles { tiles: tiles[..count] }.text())
+    }
+
+    expect tab.is_visible(no_room) == is_full
+    if is_full {
+      box = tab.bounding_box(css(".editor p", text: no_room))
+      expect box.y > 0.0 and box.y + box.height < 640.0
+    }
+
+    add_as(tab, "New")
+    expect tab.count(css(".editor")) == Int(is_full)
+    if is_full { tab.click("Close") }
+  }
+}
+
 test "two tabs draw at once, and both tiles are kept" {
   set_time_limit(240s)
   (first, second) = (open_tab("/"), open_tab("/"))
