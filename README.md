@@ -39,7 +39,7 @@ A drawn tile is a tile like any other, except that the starters never use one. I
 - **A drawn tile never changes, and no other takes its place.** Two drawn tiles with the same pixels and details are one tile. The details are the name, artist, terrain, palette, swaps and whether it's upright. An unchanged copy of a generated tile is a new tile.
 - **Only Delete takes away a tile that you added in the editor.** No Undo, Redo or later edit does, apart from redoing its Delete. If you've drawn it again since that Delete, it stays.
 - **Delete,** on its sheet, is one step of Undo. It's refused, naming the cells, while the scene uses the tile.
-- **A browser holds up to 200.** Adding a tile, opening a file or undoing a Delete that would pass that is refused with a message, and changes nothing.
+- **A browser holds up to 200.** Adding a tile, opening a file or undoing a Delete that would pass that is refused with a message, and changes nothing. Whenever there's no room, the editor says so at its top, from the moment that it opens.
 - **A file carries just the drawn tiles that its scene uses,** and opens with the same pixels in any browser. Opening it adds those that the browser lacks. Undoing that takes them out again, except any that you've since added in the editor too.
 
 ## A damaged scene

@@ -54,6 +54,8 @@ pub type Drawn { pub readonly tiles: List<Frozen<Tile>> }
 
 pub fn Drawn.new() -> Drawn { Drawn { tiles: [] } }
 
+pub fn Drawn.is_full(self) -> Bool { @tiles.size == most_drawn }
+
 // Returns false if there's no room. A tile that's here already needs none.
 pub fn Drawn.add(edit self, tile: Frozen<Tile>) -> Bool {
   require tile.is_drawn()
@@ -63,7 +65,7 @@ pub fn Drawn.add(edit self, tile: Frozen<Tile>) -> Bool {
   claim if (old @tiles).size < 200 and every other in old @tiles { other.id != tile.id } { result }
 
   if @tiles.first_where(other => other.id == tile.id) is some(known) { return known == tile }
-  if @tiles.size == most_drawn { return false }
+  if @is_full() { return false }
   @tiles.push(tile)
   true
 }

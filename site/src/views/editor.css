@@ -7,6 +7,7 @@ h2 { margin: 0; font-size: 1.05rem; }
 header button { margin: 0; }
 
 p { margin: 0.4rem 0 0; font-size: 0.8125rem; line-height: 1.1rem; }
+.no-room { margin: 0 0 0.6rem; padding: 0.4rem 0.6rem; }
 .halves { display: grid; grid-template-columns: minmax(0, 1fr) 19rem; gap: 0 1rem; margin: 0; }
 
 /* The marks are smaller here, so that the color under each one shows. */

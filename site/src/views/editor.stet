@@ -11,6 +11,7 @@ import ../rules/tile { Artist, Terrain }
 import ../state/editor
 import ../state/finder
 import ../state/library
+import ../state/store
 import ../state/work
 import ./pictures { AtCell, InPlace, Trial }
 import ./words
@@ -54,6 +55,11 @@ pub view Editor() {
         <Icon name={icons.x}/>
       </button>
     </header>
+    if store.drawn.is_full() {
+      <p class="alert warning no-room" role="alert">
+        "{store.no_room} There's no room for another until one is deleted."
+      </p>
+    }
     <div class="halves">
       <div><Canvas cell={cell}/></div>
       <div>

@@ -293,7 +293,9 @@ test "the editor shows that there's no room just when a new tile would be refuse
       expect box.y > 0.0 and box.y + box.height < 640.0
     }
 
-    add_as(tab, "New")
+    // On a phone, the last refusal's message is still over the button.
+    tab.type("Name", "New")
+    tab.press("enter")
     expect tab.count(css(".editor")) == Int(is_full)
     if is_full { tab.click("Close") }
   }
