@@ -1,6 +1,6 @@
 import test_tabs { BrowserTab, css, open_tab, wait }
 import ../art/bitmap { color_in }
-import ../page { cards, cell, contents, png_of }
+import ../page { cards, cell, choose, choose_file, contents, png_of, stored_text }
 
 with test_tabs
 
@@ -126,4 +126,29 @@ test "a card keeps its look through the filters, and another click on its cell" 
 
   tab.click("Place Road end by Ines")
   expect tab.texts(css(".notes .muted")) == ["Road · Mirrored, turned left"]
+}
+
+test "a tile that's placed in a swap with the same pixels says Placed, and keeps its palette" {
+  set_time_limit(240s)
+  tab = open_tab("/")
+  choose_file(
+    tab,
+    `{"placements":[{"column":0,"row":0,"tile_id":44,"turn":"unturned","palette":"autumn"}]}`,
+  )
+  for target in ["Sea", cell("A1")] { tab.click(target) }
+  placed = css(".offer:has(.placed) :is(.name, .artist)")
+  expect tab.texts(placed) == ["Reef", "Kofi"]
+  expect tab.texts(css(".notes .muted")) == ["Sea · Not turned, autumn swap"]
+
+  before = stored_text(tab)
+  tab.hover("Place Reef by Kofi")
+  expect tab.texts(css(".notes .muted")) == ["Sea · Not turned, autumn swap"]
+  expect tab.is_visible("Lift out")
+  for label in ["Place Reef by Kofi", "About this tile"] { tab.click(label) }
+  expect stored_text(tab) == before
+  expect tab.name_of(css(".looks [aria-pressed=true]")) == "Not turned"
+  tab.click("Close")
+
+  choose(tab, "Mirror the scene")
+  expect tab.texts(placed) == ["Reef", "Kofi"] and stored_text(tab).contains("autumn")
 }
