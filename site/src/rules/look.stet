@@ -29,6 +29,9 @@ pub fn Look.of(tile: Frozen<Tile>, turn: Turn, palette: Palette) -> Look? {
 pub fn Look.is_turned(self) -> Bool { @turn != :unturned }
 pub fn Look.is_recolored(self) -> Bool { @palette != @tile.palette }
 
+// Whether a card that shows one of these shows the other.
+pub fn Look.is_like(self, other: Look) -> Bool { self == other }
+
 // The same picture, under the first turn that gives it. That's the one that `looks_of` keeps.
 pub fn Look.plainest(self) -> Look {
   claim result.tile == @tile and result.palette == @palette and result.picture == @picture
@@ -123,6 +126,22 @@ spec fn has_every_turn(looks: [Look], tile: Tile, palette: Palette) -> Bool {
     if tile.permits(turn, palette) {
       any look in looks { look.picture == paint(tile, turn, palette) }
     }
+  }
+}
+
+// Whatever turn and palette a file gives a tile, just one of the looks that are listed is taken for
+// it, and that has its pixels.
+pub proof fn just_one_is_like(placed: Look) {
+  spec listed = looks_of(placed.tile)
+  claim any look in listed { look.is_like(placed) }
+  claim every later in 0..listed.size {
+    every earlier in 0..later {
+      not (listed[earlier].is_like(placed) and listed[later].is_like(placed))
+    }
+  }
+
+  claim every look: Look {
+    if look.is_like(placed) { look.tile == placed.tile and look.picture == placed.picture }
   }
 }
 

@@ -54,6 +54,10 @@ pub fn Scene.at(self, cell: Cell) -> read Look? { @looks[cell.index()] }
 
 pub fn Scene.is_hole(self, cell: Cell) -> Bool { @at(cell) is none }
 
+pub fn Scene.shows(self, cell: Cell, look: Look) -> Bool {
+  @at(cell) is some(placed) and look.is_like(placed)
+}
+
 pub spec fn Scene.tile_count(self) -> Int { @looks.count(look => look is not none) }
 
 pub fn Scene.holes(self) -> List<Cell> {

@@ -105,7 +105,7 @@ pub fn way_number(offer: Offer) -> Int {
   chosen = @chosen_looks.get(offer.tile_id)
   if offer.ways.find_where(way => chosen == way.look) is some(number) { return number }
   cell = @selected else return 0
-  offer.ways.find_where(way => work.scene.at(cell) == way.look) else 0
+  offer.ways.find_where(way => work.scene.shows(cell, way.look)) else 0
 }
 
 pub fn step(offer: Offer, change: Int) {

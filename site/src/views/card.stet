@@ -85,7 +85,7 @@ view Fitting(way: Candidate, cell: Cell) {
     on.click={finder.place(cell, way.look)}
   >
     <InPlace cell={cell} margin={2}><Trial way={way} cell={cell}/></InPlace>
-    if work.scene.at(cell) == way.look { <span class="placed">"Placed"</span> }
+    if work.scene.shows(cell, way.look) { <span class="placed">"Placed"</span> }
   </button>
 }
 

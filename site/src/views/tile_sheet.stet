@@ -86,7 +86,7 @@ view AllLooks(chosen: Look) {
         class="plain"
         class.joins={not holes_joined_by(work.scene, look).is_empty()}
         aria-label={words.treatment(look)}
-        aria-pressed={look == chosen}
+        aria-pressed={look.is_like(chosen)}
         on.click={open(look)}
       >
         <TileImage look={look}/>
