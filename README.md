@@ -13,6 +13,7 @@ A flip leaves a cell in row 5 selected, and two of the owner's rules then meet o
 ## Using it
 - **Click a hole** to list its exact fits and then its near fits, whose wrong pixels are pink. Click a placed tile to replace it or lift it out.
 - **Point at a card** to try it in the scene, and click to place it. Its arrows step through the turns and palettes that fit, and it keeps your choice while its cell stays selected and that look is listed, whatever the filters do. Selecting another cell starts the cards over. Amber stripes warn of a hole that nothing could then fill.
+- **A card says "Placed"** while it shows the tile and pixels that are in the cell, even if a file named them by another turn or palette. The cell keeps its own, which the close-up gives, and a click on that card changes nothing.
 - **The scene shows the tiles that are placed, unless the pointer or the keys are on a card.** The keys get there by Tab or `t`, and placing a tile, selecting a cell or any click takes them off. So closing a dialog, or coming back to the tab, tries a card only if the keys were trying it.
 - **Narrow the list** by artist and terrain, switch off turns or palette swaps, or set how near is near.
 - **Browse all** and click a tile to search backward, for the holes that it fits.

@@ -150,7 +150,11 @@ fn words_on(face: Face, scene: Scene, selected: Cell?) -> Text {
   var words: List<Text> = [look.tile.name, look.tile.artist.label, treatment_of(look)]
   if look.tile.is_drawn() { words.insert(2, "Drawn here") }
   if selected is some(cell) {
-    if scene.at(cell) == look { words.insert(0, "Placed") }
+    if scene.at(cell) is some(placed)
+        and (placed.tile, placed.picture) == (look.tile, look.picture) {
+      words.insert(0, "Placed")
+    }
+
     if not way.clashes.is_empty() { words.push(pixels_off(way)) }
     if not way.dead_ends.is_empty() {
       words.push("Nothing would fit {names_stranded_by(way, cell)}")

@@ -29,8 +29,8 @@ pub fn Look.of(tile: Frozen<Tile>, turn: Turn, palette: Palette) -> Look? {
 pub fn Look.is_turned(self) -> Bool { @turn != :unturned }
 pub fn Look.is_recolored(self) -> Bool { @palette != @tile.palette }
 
-// Whether a card that shows one of these shows the other.
-pub fn Look.is_like(self, other: Look) -> Bool { self == other }
+// A file may name a picture by another turn or palette than the one that it's listed under.
+pub fn Look.is_like(self, other: Look) -> Bool { @tile == other.tile and @picture == other.picture }
 
 // The same picture, under the first turn that gives it. That's the one that `looks_of` keeps.
 pub fn Look.plainest(self) -> Look {

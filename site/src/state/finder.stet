@@ -49,9 +49,14 @@ pub live has_exact_fit = @candidates.any(found => found.is_exact())
 pub live hides_a_tile =
   offers.offers(@candidates, Filters { tolerance: @filters.tolerance }).size > @listed.size
 
-pub live previewed = @listed
+live pointed_way = @listed
   .first_where(offer => offer.tile_id == @pointed_at)
   .map(offer => offer.ways[way_number(offer)])
+
+// A card that says "Placed" stands for the cell's own look, and that's what a click leaves there.
+pub live previewed = @pointed_way.map(way => {
+  if @placed is some(own) and own.look.is_like(way.look) { own } else { way }
+})
 
 // How well the tile that's in the selected cell fits there.
 pub live placed: Candidate? = if @selected is some(cell) and work.scene.at(cell) is some(look) {
@@ -78,7 +83,7 @@ fn end_preview() {
 
 // The preview ends, or after an undo it would look as if the tile were still there.
 pub fn place(cell: Cell, look: Look) {
-  work.put(cell, look)
+  if not work.scene.shows(cell, look) { work.put(cell, look) }
   end_preview()
 }
 
