@@ -14,7 +14,7 @@ A flip leaves a cell in row 5 selected, and two of the owner's rules then meet o
 - **Click a hole** to list its exact fits and then its near fits, whose wrong pixels are pink. Click a placed tile to replace it or lift it out.
 - **Point at a card** to try it in the scene, and click to place it. Its arrows step through the turns and palettes that fit, and it keeps your choice while its cell stays selected and that look is listed, whatever the filters do. Selecting another cell starts the cards over. Amber stripes warn of a hole that nothing could then fill.
 - **A card says "Placed"** while it shows the tile and pixels that are in the cell, even if a file named them by another turn or palette. The cell keeps its own, which the close-up gives, and a click on that card changes nothing.
-- **The scene shows the tiles that are placed, unless the pointer or the keys are on a card.** The keys get there by Tab or `t`, and placing a tile, selecting a cell or any click takes them off. So closing a dialog, or coming back to the tab, tries a card only if the keys were trying it.
+- **The scene shows the tiles that are placed, unless the pointer or the keys are on a card.** The keys get there by Tab or `t`, and placing a tile, selecting a cell or any click takes them off. So closing a dialog, or coming back to the tab, tries a card only if the keys were trying it. On a touch screen, tapping a card's arrow tries it until the next tap elsewhere.
 - **Narrow the list** by artist and terrain, switch off turns or palette swaps, or set how near is near.
 - **Browse all** and click a tile to search backward, for the holes that it fits.
 - **Fill all** tries to finish the scene. The **Scene** menu has three unfinished scenes, an empty one, and PNG downloads. Press `?` for the keys.
@@ -41,7 +41,7 @@ A drawn tile is a tile like any other, except that the starters never use one. I
 - **Only Delete takes away a tile that you added in the editor.** No Undo, Redo or later edit does, apart from redoing its Delete. If you've drawn it again since that Delete, it stays.
 - **Delete,** on its sheet, is one step of Undo. It's refused, naming the cells, while the scene uses the tile.
 - **A browser holds up to 200.** Adding a tile, opening a file or undoing a Delete that would pass that is refused with a message, and changes nothing. Whenever there's no room, the editor says so at its top, from the moment that it opens.
-- **A file carries just the drawn tiles that its scene uses,** and opens with the same pixels in any browser. Opening it adds those that the browser lacks. Undoing that takes them out again, except any that you've since added in the editor too.
+- **A file carries just the drawn tiles that its scene uses,** and opens with the same pixels in any browser. Opening it adds those that the browser lacks. Undoing that takes them out again, except any that you've since added in that tab's editor too.
 
 ## A damaged scene
 No part of a stored or opened scene is dropped without the page saying so.
@@ -72,6 +72,7 @@ A *look* is a tile in one turn and one palette. A *dead hole* is one that no loo
 - **The list has just what the filters ask for.** It has every exact fit that they allow. It has every near fit that they allow too, unless that tile is already under "Exact fits" (offers.stet, shelves.stet).
 - **Each tile has one card,** and those with the fewest wrong pixels come first (offers.stet, shelves.stet).
 - **Turns that look identical appear once,** both among a tile's looks and on its card, and no permitted picture is missing from the library (look.stet, shelves.stet).
+- **Whatever turn and palette a file names, just one of the tile's listed looks counts as the placed one,** and it has the same pixels (look.stet). That its card then says "Placed" is only tested.
 - **Upright tiles are never turned,** and no tile takes a palette that it doesn't permit, even in a file or a stored scene that was edited by hand (look.stet). Each turn moves the pixels as its name says (turn.stet).
 - **A card warns just when its look would leave a dead hole beside it** (outlook.stet, search.stet). Placing it makes no dead hole farther away (survey.stet). A scene with no dead hole may still be impossible to finish.
 - **The backward search** lists just the holes that have a neighbor and that the look fits exactly (survey.stet).
@@ -83,9 +84,10 @@ A *look* is a tile in one turn and one palette. A *dead hole* is one that no loo
 
 ### Drawn tiles
 - **Match the borders changes only marked pixels,** and mends every one that a color of the palette can. For each that's left, it finds the right reason: a missing color, or a corner where two neighbors disagree (borders.stet). Counting them for the message is only tested.
-- **A copy starts with the pixels that were shown, and permits no turn or palette that its source doesn't** (draft.stet). That the editor starts from the right source, and remembers it until the tile is added, is only tested.
+- **A copy starts with the pixels that were shown, and permits no turn or palette that its source doesn't** (draft.stet). A copy of a drawn tile permits all that its source does, unless a box is changed, and a copy of a generated tile starts with no swaps. That the editor starts from the right source, and remembers it until the tile is added, is only tested.
 - **The editor's marks and warnings are true of the finished tile,** which counts as part of the library (draft.stet).
-- **A browser holds at most 200 drawn tiles, and adding more changes or removes none of them.** Deleting one is refused just when the scene uses it, and removes no other (drawn.stet). That a new tile or a file is accepted whenever there's room is only tested, as is what Undo and other tabs do to these tiles.
+- **A browser holds at most 200 drawn tiles, and adding more changes or removes none of them.** Deleting one is refused just when the scene uses it, and removes no other (drawn.stet). That a new tile or a file is accepted whenever there's room is only tested, as is what other tabs do to these tiles.
+- **Undo keeps every tile that's noted as added in the editor,** and an edit drops that note only if it removes the tile. An Undo that's refused changes no history (history.stet). That the editor makes the note is only tested. So are Redo, what else Undo brings back or takes out, and that it's refused only for lack of room, which history.tests compares with a model.
 
 ### Saving and opening
 - **A saved scene opens with the same tile, turn and palette in every cell,** as long as the library still has those tiles (saved.stet).
@@ -100,17 +102,20 @@ The proofs about cards and saving suppose that no two tiles share an id. That's 
 ## What's only tested
 - The facets' counts, the order of equally close fits, and the order in which Next hole goes.
 - That of several looks with one picture, the plainest is kept, so switching off turns or swaps hides no fit that doesn't need them.
-- That a mirrored or flipped tile takes a look that the library lists, so that its card can say "Placed". That's tried for every generated look, and for each kind of symmetry. The selection, the message, the step of Undo and that the library is unchanged are tested by example (reflecting.tests).
+- That a mirrored or flipped tile takes a turn that the library lists. That's tried for every generated look, and for each kind of symmetry. The selection, the message, the step of Undo and that the library is unchanged are tested by example (reflecting.tests).
 - That Fill all finishes each starter and an empty scene.
 - The generated art, which designs are upright, the starter scenes and the PNGs. A saved scene names its tiles by id, so checksums guard each id's title and permissions, and its colors in every turn and palette.
 - All that the page shows and does. session.tests plays three fixed random sessions beside a model, one of them with drawn tiles. After each step, it compares the scene's picture, marks and crosses, the counts, the close-up and every card's words with what the rules say, and the pictures of two cards. Saving, files, undo across tabs, the keys, the phone layout and where a mark lies on the screen are tested by example.
+- That a tile is tried only while the pointer or the keys are on its card, in three fixed random runs (trying.tests). They imitate what a visit to another browser tab does to the focus, and a real visit was tried by hand.
+- That a card keeps its look through each kind of step that keeps its cell selected (session.tests).
+- That a reload asks just when Close would, and that the editor says when there's no room (views/editor.tests). Leaving by Back or another address, and choosing to stay, were only tried by hand.
 - That wrong pixels are painted pink, and a stranded hole with amber stripes and a cross. views/paint.tests reads a screenshot of one example of each. No other painted colors are checked.
 - That damage is reported however it arrives: as the page opens, from another tab, or in a file. damage.tests draws damaged scenes, and compares the page with a model.
 - Painting, by mouse and by finger, the rule for names, and the palette that a hole starts in (views/editor.tests). The editor can't be painted in by keys alone.
 - That no change is saved over a scene that its tab hasn't shown. Two tabs that save within a few milliseconds can still lose one change, since the browser has no lock. If storage has room for the scene but not for a new drawn tile, the next change tries again, and a reload before then reports that tile's cells as holes.
 - That a card's arrows, the filters and a sheet's looks stay put as they're clicked, in four sizes of window, and that a zoomed scene follows the keys without leaving its frame (layout.tests). In those sizes, with a mouse or a touch screen, the editor doesn't scroll sideways, and has room for its Close button's focus ring.
 
-Speed was only measured by hand, in Chromium. With 200 drawn tiles of 32 looks each, a click on a hole took 0.1 to 0.4 s, against 0.1 s with none, and Fill all took up to 2 s on an empty scene. Mirroring or flipping a scene of 144 such tiles took about 0.6 s, including the test's two clicks.
+Speed was only measured by hand, in Chromium. With 200 drawn tiles of 32 looks each, a click on a hole took 0.1 to 0.4 s, against 0.1 s with none, and Fill all took up to 2 s on an empty scene. Mirroring or flipping a scene of 144 such tiles took about 0.6 s, including the test's two clicks. With 200 such tiles and 200 steps behind it, an Undo took 0.1 s.
 
 ## The code
 In site/src, rules/ has the rules, art/ generates the tiles and scenes, state/ has the vars, and views/ draws them.
