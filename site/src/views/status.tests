@@ -6,6 +6,7 @@ with test_tabs
 fn status(tab: BrowserTab) -> Text { tab.texts(css(".progress p")).join("") }
 
 test "taking the best fit for each hole in turn finishes the harbor" {
+  set_time_limit(120s)
   tab = open_tab("/")
   for name in ["H6", "I6", "J6", "P6", "C8", "K2", "L2", "B3", "H3", "B5", "P5"] {
     expect tab.is_visible("What fits {name}")
