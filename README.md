@@ -1,14 +1,11 @@
 # Tile That Fits Here
 
-A pixel art tile library that you search by clicking a hole in a scene. It has 335 generated tiles by six imaginary artists, whose habits don't always agree, and you can draw the one that's missing. It's a web page with no server, written in Stet. Stet's pages are experimental, and this one has only been tried in Chromium.
+A pixel art tile library that you search by clicking a hole in a scene. It has 335 generated tiles by six imaginary artists, whose habits don't always agree, and you can draw the one that's missing. It's a web page with no server, written in Stet. Stet's pages are experimental, and this one has only been tried in Chromium. In high contrast mode the editor's swatches are blank, and ticked facets don't show.
 
     stet run --watch       # serves it at http://127.0.0.1:8080
     stet test --scripts    # runs the tests, two of which need that flag and Python 3
     stet prove             # proves the claims
     stet release --scripts # writes the site to site/dist
-
-## An open question
-A flip leaves a cell in row 5 selected, and two of the owner's rules then meet on the card of the tile that's there. One says that it says "Placed" after a flip, and the other that a card keeps the look that was chosen. That one card shows the placed look, as it does in every other row. All the other cards keep their choices. Should it keep its choice too?
 
 ## Using it
 - **Click a hole** to list its exact fits and then its near fits, whose wrong pixels are pink. Click a placed tile to replace it or lift it out.
@@ -20,12 +17,12 @@ A flip leaves a cell in row 5 selected, and two of the owner's rules then meet o
 - **Fill all** tries to finish the scene. The **Scene** menu has three unfinished scenes, an empty one, and PNG downloads. Press `?` for the keys.
 - **Save to a file,** in that menu, downloads `scene.json` and changes nothing. **Open a file** gives that scene back, in any browser. Like a starter, it asks before replacing your own work, and is one step of Undo.
 
-One scene is kept in the browser. Undo goes back up to 200 steps, and lasts until a reload, or until another tab changes the scene or the drawn tiles. A tab that slept through such a change catches up at its next edit, which it refuses.
+One scene is kept in the browser. A browser that's killed can lose the last minute's work, with no notice. Undo goes back up to 200 steps, and lasts until a reload, or until another tab changes the scene or the drawn tiles. A tab that slept through such a change catches up at its next edit, which it refuses.
 
 ## Mirroring and flipping
 **Mirror the scene,** in the Scene menu, swaps left and right, and **Flip the scene** swaps top and bottom. Each tile and hole goes to its opposite cell, and the selection goes with its cell. Tiles are turned to suit, drawn ones too, and keep their palettes. Doing either twice gives back the scene, pixel for pixel, and neither loses a tile, replaces one or changes the library.
 - **An upright tile moves, but isn't turned,** since the brief says that it never is. So the road to an inn or a watchtower may no longer join, and is then marked like any other clash. The message says how many upright tiles weren't turned.
-- **A turn is named as on the tile's card.** A tile that looks the same mirrored stays "Not turned". The card says "Placed" whenever it lists that look, which it may not if Turns is off or the tile now clashes.
+- **A turn is named as on the tile's card.** A tile that looks the same mirrored stays "Not turned". The card says "Placed" whenever it lists that look, which it may not if Turns is off or the tile now clashes. A flip leaves a cell of row 5 selected, and then the card of that cell's tile shows the placed look, while every other card keeps its choice.
 - **Neither asks first, and each is one step of Undo.** If every cell would keep its tile, palette and pixels, there's no step, though the selection still moves. Undo and Redo leave the selection where it is, as they do for any edit.
 
 ## Drawing a tile
@@ -34,9 +31,9 @@ One scene is kept in the browser. Undo goes back up to 200 steps, and lasts unti
 - **Marks and warnings** are those that the finished tile's card would have. So a hole isn't stranded if the new tile could fill it, in a turn or swap that's ticked.
 - **Match the borders** gives each marked pixel the color that it touches, and changes no other. It leaves a pixel, and says why, if the palette lacks that color or two neighbors disagree at a corner.
 - **A name** has 1 to 24 characters (Unicode code points), once the spaces at its ends are dropped. A copy starts with its source's name, artist and terrain. A copy of a drawn tile starts with every palette that its source permits ticked, and a copy of a generated tile with no swaps. Any copy stays upright if its source is, and can have only the palettes that its source permits.
-- **Add and place** is one step of Undo, even if the tile clashes. Undoing it restores the cell, and leaves the tile in the library. Closing changes nothing, and asks first if there's a stroke to lose. Just then, the browser also asks before a reload, or before you leave the page.
+- **Add and place** is one step of Undo, even if the tile clashes. Undoing it restores the cell, and leaves the tile in the library. Closing changes nothing, and asks first if there's a stroke to lose. Just then, the browser also asks before a reload, or before you leave the page. Neither Close nor a reload asks once every stroke has been undone.
 
-A drawn tile is a tile like any other, except that the starters never use one. Its card says "Drawn here", and Browse all lists such tiles first, from the newest. They also come first among equally close fits. They last through a reload and a change of scene, and other tabs get them.
+A drawn tile is a tile like any other, except that the starters never use one. Its card says "Drawn here", and Browse all lists such tiles first, from the newest. Equally close fits go by fewest warnings, and then unswapped before swapped. Only then do drawn tiles come first. They last through a reload and a change of scene, and other tabs get them.
 - **A drawn tile never changes, and no other takes its place.** Two drawn tiles with the same pixels and details are one tile. The details are the name, artist, terrain, palette, swaps and whether it's upright. An unchanged copy of a generated tile is a new tile.
 - **Only Delete takes away a tile that you added in the editor.** No Undo, Redo or later edit does, apart from redoing its Delete. If you've drawn it again since that Delete, it stays.
 - **Delete,** on its sheet, is one step of Undo. It's refused, naming the cells, while the scene uses the tile.
@@ -103,7 +100,7 @@ The proofs about cards and saving suppose that no two tiles share an id. That's 
 - The facets' counts, the order of equally close fits, and the order in which Next hole goes.
 - That of several looks with one picture, the plainest is kept, so switching off turns or swaps hides no fit that doesn't need them.
 - That a mirrored or flipped tile takes a turn that the library lists. That's tried for every generated look, and for each kind of symmetry. The selection, the message, the step of Undo and that the library is unchanged are tested by example (reflecting.tests).
-- That Fill all finishes each starter and an empty scene.
+- That Fill all finishes each starter and an empty scene, with the generated tiles. With 200 drawn tiles, it can leave a hole in an empty scene.
 - The generated art, which designs are upright, the starter scenes and the PNGs. A saved scene names its tiles by id, so checksums guard each id's title and permissions, and its colors in every turn and palette.
 - All that the page shows and does. session.tests plays three fixed random sessions beside a model, one of them with drawn tiles. After each step, it compares the scene's picture, marks and crosses, the counts, the close-up and every card's words with what the rules say, and the pictures of two cards. Saving, files, undo across tabs, the keys, the phone layout and where a mark lies on the screen are tested by example.
 - That a tile is tried only while the pointer or the keys are on its card, in three fixed random runs (trying.tests). They imitate what a visit to another browser tab does to the focus, and a real visit was tried by hand.
@@ -112,10 +109,10 @@ The proofs about cards and saving suppose that no two tiles share an id. That's 
 - That wrong pixels are painted pink, and a stranded hole with amber stripes and a cross. views/paint.tests reads a screenshot of one example of each. No other painted colors are checked.
 - That damage is reported however it arrives: as the page opens, from another tab, or in a file. damage.tests draws damaged scenes, and compares the page with a model.
 - Painting, by mouse and by finger, the rule for names, and the palette that a hole starts in (views/editor.tests). The editor can't be painted in by keys alone.
-- That no change is saved over a scene that its tab hasn't shown. Two tabs that save within a few milliseconds can still lose one change, since the browser has no lock. If storage has room for the scene but not for a new drawn tile, the next change tries again, and a reload before then reports that tile's cells as holes.
+- That no change is saved over a scene that its tab hasn't shown. Two tabs that save at once can still lose one change, since the browser has no lock. That's usually a matter of milliseconds, but it lasts for as long as Fill all runs. If storage has room for the scene but not for a new drawn tile, the next change tries again, and a reload before then reports that tile's cells as holes.
 - That a card's arrows, the filters and a sheet's looks stay put as they're clicked, in four sizes of window, and that a zoomed scene follows the keys without leaving its frame (layout.tests). In those sizes, with a mouse or a touch screen, the editor doesn't scroll sideways, and has room for its Close button's focus ring.
 
-Speed was only measured by hand, in Chromium. With 200 drawn tiles of 32 looks each, a click on a hole took 0.1 to 0.4 s, against 0.1 s with none, and Fill all took up to 2 s on an empty scene. Mirroring or flipping a scene of 144 such tiles took about 0.6 s, including the test's two clicks. With 200 such tiles and 200 steps behind it, an Undo took 0.1 s.
+Speed was only measured by hand, in Chromium. With 200 drawn tiles of 32 looks each, a click on a hole took 0.1 to 0.4 s, against 0.1 s with none, and Fill all has taken 10 s on an empty scene. Mirroring or flipping a scene of 144 such tiles took about 0.6 s, including the test's two clicks. With 200 such tiles and 200 steps behind it, an Undo took 0.1 s.
 
 ## The code
 In site/src, rules/ has the rules, art/ generates the tiles and scenes, state/ has the vars, and views/ draws them.
