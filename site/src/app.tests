@@ -1,5 +1,5 @@
 import test_tabs { css, open_tab, wait }
-import ./page { cards, cell, contents }
+import ./helpers/page { cards, cell, contents }
 
 with test_tabs
 

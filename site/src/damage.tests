@@ -4,7 +4,7 @@ import random { Rng }
 import test_tabs { BrowserTab, open_tab, wait }
 import ./art/bitmap { Bitmap }
 import ./art/collective
-import ./page {
+import ./helpers/page {
   choose_file, contents, notices, open_lane_scene, open_with_text, png_of, stored_text,
 }
 import ./rules/look { Look }

@@ -2,17 +2,16 @@
 import json
 import test_tabs { css, open_tab, wait }
 import ./art/bitmap { Bitmap }
-import ./page {
-  cell, choose, choose_file, contents, download, library_size, notices, open_with_drawn, picture,
-  progress, stored_text,
+import ./helpers/page {
+  cell, choose_file, contents, download, library_size, notices, open_with_drawn, picture, progress,
+  stored_text,
 }
+import ./helpers/tuft { harbor_with_stream, harbor_with_tuft, tuft }
 import ./rules/drawn { sealed }
 import ./rules/samples { dotted, numbered, scene_with }
 import ./rules/saved { file_text }
 import ./rules/saved_tiles { SavedTiles }
-import ./rules/scene { Scene }
 import ./rules/tile { Tile }
-import ./tuft { harbor_with_stream, harbor_with_tuft, tuft }
 
 with test_tabs
 

@@ -1,16 +1,17 @@
 // Drawn tiles in the library: searching, deleting, storage and other tabs.
 import test_tabs { BrowserTab, css, open_tab, wait }
 import ./art/bitmap { Bitmap, color_in }
-import ./page {
+import ./helpers/generated { generated, harbor }
+import ./helpers/page {
   cards, cell, choose, contents, library_size, notices, open_with_drawn, png_of, progress,
 }
+import ./helpers/tuft { harbor_with_stream, harbor_with_tuft, tuft }
 import ./rules/drawn { sealed }
 import ./rules/samples { as_drawn, dotted, numbered }
 import ./rules/saved { Saved }
 import ./rules/saved_tiles { SavedTiles }
 import ./rules/scene { all_cells }
 import ./rules/tile { Tile }
-import ./tuft { harbor, harbor_with_stream, harbor_with_tuft, tuft }
 
 with test_tabs
 

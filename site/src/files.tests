@@ -2,7 +2,7 @@
 import random
 import test_tabs { BrowserTab, css, open_tab, wait }
 import ./art/collective
-import ./page {
+import ./helpers/page {
   cell, choose, choose_file, contents, download, marks, notices, open_lane_scene, open_with,
   picture, stored_text,
 }

@@ -1,11 +1,12 @@
 // Where things lie on the screen, which takes a real browser.
 import random
 import test_tabs { BoundingBox, BrowserTab, css, open_blank_tab, open_tab, role, wait }
-import ./page { cell, open_with_drawn }
+import ./helpers/generated { harbor }
+import ./helpers/page { cell, open_with_drawn }
+import ./helpers/tuft { i6 }
 import ./rules/drawn { sealed }
 import ./rules/samples { as_drawn, dotted, numbered }
 import ./rules/tile { Artist, Terrain, Tile }
-import ./tuft { harbor, i6 }
 
 with test_tabs
 

@@ -1,7 +1,9 @@
 // Mirroring and flipping the scene, from its menu.
 import test_tabs { BrowserTab, css, open_tab }
 import ./art/bitmap { color_in }
-import ./page {
+import ./helpers/drawing { add_as, paint }
+import ./helpers/generated { generated }
+import ./helpers/page {
   cell, choose, choose_file, contents, download, library_size, marks, notices, open_with, picture,
   progress, stored_text,
 }
@@ -10,8 +12,6 @@ import ./rules/palette { Palette }
 import ./rules/samples { scene_with }
 import ./rules/scene { Cell, Scene }
 import ./rules/turn { Turn }
-import ./tuft { generated }
-import ./views/editor { add_as, paint }
 
 with test_tabs
 

@@ -4,18 +4,18 @@ import random { Rng }
 import test_tabs { BrowserTab, css, wait }
 import ./art/collective
 import ./art/starters { Starter }
+import ./helpers/page { choose, open_with, open_with_drawn }
+import ./helpers/screen { Face, name_of, title_of }
 import ./rules/drawn { sealed }
 import ./rules/fill { fill }
 import ./rules/look { Look, all_looks }
+import ./rules/offers { Filters, Offer }
 import ./rules/saved { Saved }
 import ./rules/scene { Cell, Scene, all_cells }
-import ./rules/offers { Filters, Offer }
 import ./rules/search { Candidate }
 import ./rules/shelves { shelve }
 import ./rules/survey
-import ./rules/tile { Artist, Terrain, Tile, TileId }
-import ./page { choose, open_with, open_with_drawn }
-import ./screen { Face, name_of, title_of }
+import ./rules/tile { Artist, Tile, TileId }
 
 with test_tabs
 

@@ -1,8 +1,8 @@
 // When a card's tile is tried in the scene, and when the scene shows just what's placed.
 import random { Rng }
 import test_tabs { BrowserTab, css, open_tab }
-import ./page { cards, cell }
-import ./views/editor { paint }
+import ./helpers/drawing { paint }
+import ./helpers/page { cards, cell }
 
 with test_tabs
 

@@ -1,6 +1,7 @@
 // What Undo and Redo do to the drawn tiles.
-import test_tabs { BrowserTab, css, open_tab }
-import ./page {
+import test_tabs { BrowserTab, open_tab }
+import ./helpers/drawing { add_dot, draw_at }
+import ./helpers/page {
   cards, cell, choose_file, contents, library_size, notices, open_with, open_with_drawn, progress,
   stored_text,
 }
@@ -8,15 +9,8 @@ import ./rules/samples { numbered, scene_with }
 import ./rules/saved { file_text }
 import ./rules/saved_tiles { SavedTiles }
 import ./rules/scene { Scene }
-import ./views/editor { add_as, draw_at, paint }
 
 with test_tabs
-
-fn add_dot(tab: BrowserTab, at: Str, dot: (Int, Int) = (1, 0)) {
-  draw_at(tab, at)
-  paint(tab, [dot])
-  add_as(tab, "Dot")
-}
 
 // The names of the stored drawn tiles, from the oldest.
 fn kept(tab: BrowserTab) -> List<Text> {

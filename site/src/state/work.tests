@@ -1,5 +1,5 @@
 import test_tabs { BrowserTab, css, open_blank_tab, open_tab, role }
-import ../page { cell, choose, choose_file, contents, notices, open_with, stored_text }
+import ../helpers/page { cell, choose, choose_file, contents, notices, open_with, stored_text }
 import ../rules/scene { all_cells }
 
 with test_tabs

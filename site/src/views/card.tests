@@ -1,6 +1,6 @@
 import test_tabs { BrowserTab, css, open_tab, wait }
 import ../art/bitmap { color_in }
-import ../page { cards, cell, choose, choose_file, contents, png_of, stored_text }
+import ../helpers/page { cards, cell, choose, choose_file, contents, png_of, stored_text }
 
 with test_tabs
 

@@ -1,6 +1,6 @@
 import test_tabs { css, open_tab }
 import ../art/bitmap { color_in }
-import ../page { cell, contents, marks, png_of }
+import ../helpers/page { cell, contents, marks, png_of }
 
 with test_tabs
 

@@ -1,16 +1,20 @@
 import random
 import test_tabs { BrowserTab, css, open_tab, wait }
 import ../art/bitmap { Bitmap, color_in }
-import ../page {
+import ../helpers/drawing {
+  add_as, draw_at, drawing, findings, has_dots, open_corner, paint, point_at_pixel, spot,
+}
+import ../helpers/generated { generated }
+import ../helpers/page {
   cell, choose, contents, library_size, marks, notices, open_with, open_with_drawn, picture, png_of,
   progress, stored_text,
 }
+import ../helpers/tuft { harbor_with_stream, harbor_with_tuft, tuft }
 import ../rules/look { Look }
-import ../rules/samples { as_drawn, dotted, numbered, scene_with }
+import ../rules/samples { as_drawn, numbered, scene_with }
 import ../rules/saved { Saved }
 import ../rules/saved_tiles { SavedTiles }
 import ../rules/scene { Scene }
-import ../tuft { generated, harbor_with_stream, harbor_with_tuft, tuft }
 
 with test_tabs
 
@@ -19,59 +23,12 @@ const question = "Discard your drawing?"
 const no_room =
   "A browser holds up to 200 drawn tiles. There's no room for another until one is deleted."
 
-// Where the middle of the tile's pixel (x, y) is in the canvas.
-fn spot(tab: BrowserTab, x: Int, y: Int) -> (F64, F64) {
-  scale = tab.bounding_box(css(".canvas")).width / 24.0
-  ((F64(x) + 4.5) * scale, (F64(y) + 4.5) * scale)
-}
-
-fn point(tab: BrowserTab, x: Int, y: Int) {
-  (left, top) = spot(tab, x, y)
-  tab.point_at(css(".canvas"), left, top)
-}
-
-// Presses at the first pixel, and drags through the others.
-pub fn paint(tab: BrowserTab, path: [(Int, Int)]) {
-  for at, (x, y) in path {
-    point(tab, x, y)
-    if at == 0 { tab.pointer_down() }
-  }
-
-  tab.pointer_up()
-}
-
-pub fn drawing(tab: BrowserTab) -> List<u8> { png_of(tab, ".canvas .trial") }
-
-// Whether it's plain summer grass with just these pixels red.
-fn has_dots(tab: BrowserTab, dots: [(Int, Int)]) -> Bool {
-  drawing(tab) == Bitmap.of_picture(as_drawn(dotted(dots)).picture).png()
-}
-
-pub fn findings(tab: BrowserTab) -> Text { tab.texts(css(".findings")).join("") }
-
-pub fn add_as(tab: BrowserTab, name: Str) {
-  tab.type("Name", name)
-  tab.click("Add and place")
-}
-
-pub fn draw_at(tab: BrowserTab, name: Str) {
-  for target in [cell(name), "Draw a tile"] { tab.click(target) }
-}
-
-// A1 has grass on two sides, so few tiles are listed for it.
-fn open_corner() -> BrowserTab {
-  grass = generated("Grass", :ines)
-  tab = open_with(scene_with([(1, 0, grass), (0, 1, grass)]))
-  draw_at(tab, "A1")
-  tab
-}
-
 test "a click or a drag is one stroke, which can be undone, and the marks follow it" {
   set_time_limit(120s)
   tab = open_corner()
   paint(tab, [(3, 3)])
   paint(tab, [(13, 2), (17, 2), (17, 9), (15, 9)])
-  point(tab, 8, 8)
+  point_at_pixel(tab, 8, 8)
   expect has_dots(tab, [(3, 3), (13, 2), (14, 2), (15, 2), (15, 9)])
   expect marks(tab, ".canvas") == [(15, 2), (15, 9)] and findings(tab) == "2 pixels off."
 
@@ -440,7 +397,7 @@ fn make_moves(tab: BrowserTab, moves: [Move]) {
       :stroke => paint(tab, [(15, at)])
       :idle_stroke => paint(tab, [(17, 8)])
       :held_stroke => {
-        point(tab, 8, 8)
+        point_at_pixel(tab, 8, 8)
         tab.pointer_down()
       }
       :undo => tab.press("ctrl+z")

@@ -1,5 +1,5 @@
 import test_tabs { BrowserTab, css, open_tab }
-import ../page { cards, cell }
+import ../helpers/page { cards, cell }
 
 with test_tabs
 

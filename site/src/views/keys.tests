@@ -1,5 +1,5 @@
 import test_tabs { css, open_tab }
-import ../page { cell, contents, open_with }
+import ../helpers/page { cell, contents, open_with }
 import ../rules/scene { Scene }
 
 with test_tabs

@@ -1,6 +1,6 @@
 // The colors that a browser really paints, read from screenshots. These need `--scripts`.
 import test_tabs { BrowserTab, css, open_tab, wait }
-import ../page { cell }
+import ../helpers/page { cell }
 import ../rules/picture { Pixel, pixel_count, tile_size }
 
 data ScreenPoint { x: Int, y: Int }

@@ -1,5 +1,5 @@
 import test_tabs { BoundingBox, css, open_tab }
-import ../page { cell }
+import ../helpers/page { cell }
 
 with test_tabs
 

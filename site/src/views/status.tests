@@ -1,5 +1,5 @@
 import test_tabs { BrowserTab, css, open_tab }
-import ../page { cell }
+import ../helpers/page { cell }
 
 with test_tabs
 

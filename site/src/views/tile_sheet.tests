@@ -1,5 +1,5 @@
 import test_tabs { BrowserTab, css, open_tab }
-import ../page { cell, contents }
+import ../helpers/page { cell, contents }
 
 with test_tabs
 

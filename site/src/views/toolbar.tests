@@ -1,6 +1,6 @@
 import test_tabs { css, open_tab }
 import ../art/bitmap { color_in }
-import ../page { cell, choose, contents }
+import ../helpers/page { cell, choose, contents }
 
 with test_tabs
 

@@ -2,15 +2,15 @@
 // words and coordinates are written out again here, so that nothing is shared with the views.
 import codec
 import test_tabs { BrowserTab, css }
-import ./art/bitmap { Bitmap }
+import ../art/bitmap { Bitmap }
 import ./page { png_of }
-import ./rules/look { Look }
-import ./rules/offers { FacetCounts, Filters }
-import ./rules/picture { Pixel, Side }
-import ./rules/scene { Cell, Scene, all_cells }
-import ./rules/search { Candidate }
-import ./rules/survey
-import ./rules/tile { Artist, Terrain }
+import ../rules/look { Look }
+import ../rules/offers { FacetCounts, Filters }
+import ../rules/picture { Pixel, Side }
+import ../rules/scene { Cell, Scene, all_cells }
+import ../rules/search { Candidate }
+import ../rules/survey
+import ../rules/tile { Artist, Terrain }
 
 pub fn title_of(look: Look) -> Text { "{look.tile.name} by {look.tile.artist.label}" }
 

@@ -1,10 +1,10 @@
-// Helpers for the page tests.
+// Opening the page, finding its parts, and reading them back.
 import codec
 import test_tabs { BrowserTab, css, open_blank_tab, open_tab, role }
-import ./rules/saved { Saved }
-import ./rules/saved_tiles { SavedTiles }
-import ./rules/scene { Scene }
-import ./rules/tile { Tile }
+import ../rules/saved { Saved }
+import ../rules/saved_tiles { SavedTiles }
+import ../rules/scene { Scene }
+import ../rules/tile { Tile }
 
 // Opens the page with `scene` as the one that was saved.
 pub fn open_with(scene: Scene) -> BrowserTab { open_with_text(Saved.of(scene).text()) }
