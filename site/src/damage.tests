@@ -5,7 +5,7 @@ import test_tabs { BrowserTab, open_tab, wait }
 import ./art/bitmap { Bitmap }
 import ./art/collective
 import ./helpers/page {
-  choose_file, contents, notices, open_lane_scene, open_with_text, png_of, stored_text,
+  choose_file, contents, notices, open_lane_scene, open_with_text, picture, stored_text,
 }
 import ./rules/look { Look }
 import ./rules/palette { Palette }
@@ -162,7 +162,7 @@ test "each cell gets its last usable entry, and the page owns up to all the othe
 
   tab = receive(json.fill(`{"placements": ?}`, entries), arrival)
   expect tab.is_visible("{scene.holes().size} holes")
-  expect png_of(tab, "#scene-image") == Bitmap.of_scene(scene).png()
+  expect picture(tab) == Bitmap.of_scene(scene).png()
   wait(1m)
   expect notices(tab).size == 1
   notice = notices(tab)[0]

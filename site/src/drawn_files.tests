@@ -8,7 +8,7 @@ import ./helpers/page {
 }
 import ./helpers/tuft { harbor_with_stream, harbor_with_tuft, tuft }
 import ./rules/drawn { sealed }
-import ./rules/samples { dotted, numbered, scene_with }
+import ./rules/samples { dotted, numbered, numbered_tiles, scene_with }
 import ./rules/saved { file_text }
 import ./rules/saved_tiles { SavedTiles }
 import ./rules/tile { Tile }
@@ -17,8 +17,6 @@ with test_tabs
 
 const no_room =
   "A browser holds up to 200 drawn tiles. That file would pass that, so it wasn't opened."
-
-fn others(count: Int) -> List<Frozen<Tile>> { List.filled_by(count, number => numbered(number)) }
 
 test "a file carries the drawn tiles that the scene uses, and no others" {
   set_time_limit(120s)
@@ -62,7 +60,7 @@ test "a drawn tile that's a pixel short is left out, and the page names its hole
 
 test "a file that would pass 200 drawn tiles is refused before any question, and changes nothing" {
   set_time_limit(480s)
-  tab = open_with_drawn(harbor_with_stream(), others(200))
+  tab = open_with_drawn(harbor_with_stream(), numbered_tiles(200))
   before = (stored_text(tab), tab.stored(:local, "drawn"))
   choose_file(tab, file_text(harbor_with_tuft()))
   expect notices(tab) == [no_room] and tab.count(css("dialog")) == 0
@@ -73,7 +71,7 @@ test "a file that would pass 200 drawn tiles is refused before any question, and
 test "a file that itself has over 200 drawn tiles is refused" {
   set_time_limit(120s)
   tab = open_tab("/")
-  choose_file(tab, json.fill(`{"placements":[],"drawn":?}`, others(201)))
+  choose_file(tab, json.fill(`{"placements":[],"drawn":?}`, numbered_tiles(201)))
   expect notices(tab) == [no_room] and progress(tab) == "11 holes"
 }
 
@@ -81,7 +79,7 @@ test "a tile that another tab draws while the question is open isn't lost" {
   set_time_limit(480s)
   tab = open_with_drawn(harbor_with_stream(), [])
   choose_file(tab, file_text(harbor_with_tuft()))
-  tab.store(:local, "drawn", SavedTiles { tiles: others(1) }.text())
+  tab.store(:local, "drawn", SavedTiles { tiles: numbered_tiles(1) }.text())
   tab.click("Replace")
   expect tab.stored(:local, "drawn") == SavedTiles { tiles: [numbered(0), tuft()] }.text()
 }

@@ -3,7 +3,8 @@ import test_tabs { BrowserTab, css, open_tab, wait }
 import ./art/bitmap { Bitmap, color_in }
 import ./helpers/generated { generated, harbor }
 import ./helpers/page {
-  cards, cell, choose, contents, library_size, notices, open_with_drawn, png_of, progress,
+  card, cards, cell, choose, contents, library_size, notices, open_sheet, open_with_drawn, picture,
+  progress,
 }
 import ./helpers/tuft { harbor_with_stream, harbor_with_tuft, tuft }
 import ./rules/drawn { sealed }
@@ -18,11 +19,6 @@ with test_tabs
 fn crosses(tab: BrowserTab) -> Int {
   tab.hover(css("h1"))
   tab.count(css(".board .dead-end"))
-}
-
-fn open_sheet(tab: BrowserTab, title: Str) {
-  tab.click("Browse all")
-  tab.click("About {title}")
 }
 
 test "a drawn tile is searched like any other, and can be deleted once it's lifted out" {
@@ -52,7 +48,7 @@ test "a drawn tile outlasts its scene, comes first in the library, and lifts a w
   choose(tab, "Harbor village")
   tab.click("Replace")
   tab.reload()
-  kofi = ".offer:has([aria-label='Place Stream by Kofi'])"
+  kofi = card("Stream by Kofi")
   expect tab.texts(css("{kofi} .treatment")) == ["Not turned"]
   expect tab.texts(css("{kofi} .strands")) == []
 
@@ -83,7 +79,7 @@ test "the starters are the same, whatever has been drawn" {
   lookalike = Frozen.of(sealed(Tile { ..dotted([(8, 8)]).value, name: "Grass" }))
   tab = open_with_drawn(harbor(), [lookalike])
   for item in ["Empty scene", "Harbor village"] { choose(tab, item) }
-  expect png_of(tab, "#scene-image") == Bitmap.of_scene(harbor()).png()
+  expect picture(tab) == Bitmap.of_scene(harbor()).png()
 }
 
 test "another tab gets a deletion and its undoing, and can't place the tile meanwhile" {

@@ -3,8 +3,8 @@ import random
 import test_tabs { BrowserTab, css, open_tab, wait }
 import ./art/collective
 import ./helpers/page {
-  cell, choose, choose_file, contents, download, marks, notices, open_lane_scene, open_with,
-  picture, stored_text,
+  cell, choose, choose_file, contents, download, in_cell, marks, notices, open_lane_scene,
+  open_with, picture, progress, stored_text,
 }
 import ./rules/look { all_looks }
 import ./rules/saved { Saved }
@@ -66,9 +66,9 @@ test "a file keeps its clashes, in a browser that has never seen it" {
   tab = open_tab("/")
   choose_file(tab, file)
   tab.hover(css("h1"))
-  expect tab.texts(css(".progress p")) == ["10 holes · 2 tiles clash"]
-  for (left, x) in [(16, 15), (32, 0)] {
-    expect marks(tab, ".board g[transform='translate({left} 64)']") == [6, 7, 8, 9].map(y => (x, y))
+  expect progress(tab) == "10 holes · 2 tiles clash"
+  for (column, x) in [(1, 15), (2, 0)] {
+    expect marks(tab, in_cell(".board", column, 4)) == [6, 7, 8, 9].map(y => (x, y))
   }
 }
 

@@ -1,11 +1,11 @@
 // Where things lie on the screen, which takes a real browser.
 import random
-import test_tabs { BoundingBox, BrowserTab, css, open_blank_tab, open_tab, role, wait }
+import test_tabs { BoundingBox, BrowserTab, css, open_blank_tab, open_tab, wait }
 import ./helpers/generated { harbor }
-import ./helpers/page { cell, open_with_drawn }
+import ./helpers/page { card, cell, choose, open_with_drawn }
 import ./helpers/tuft { i6 }
 import ./rules/drawn { sealed }
-import ./rules/samples { as_drawn, dotted, numbered }
+import ./rules/samples { as_drawn, dotted, numbered_tiles }
 import ./rules/tile { Artist, Terrain, Tile }
 
 with test_tabs
@@ -55,9 +55,9 @@ test "a card's arrows stay put through all of its looks" {
 test "a card keeps its height through many palettes and warnings" {
   set_time_limit(180s)
   tab = open_tab("/")
-  tab.click(role(:button, "Scene"))
-  for target in [Text("Blossom farm"), cell("K5"), "Kofi", "River"] { tab.click(target) }
-  words = ".offer:has([aria-label='Place River fork by Kofi']) > .overlaid"
+  choose(tab, "Blossom farm")
+  for target in [cell("K5"), "Kofi", "River"] { tab.click(target) }
+  words = "{card("River fork by Kofi")} > .overlaid"
   height = tab.bounding_box(css(words)).height
   for _ in 0..24 {
     tab.click("Next look of River fork by Kofi")
@@ -141,7 +141,7 @@ test "Tab brings back a selected cell that has been panned out of view" {
 test "counts of three digits move no filter, and the longest name overflows nothing" {
   set_time_limit(240s)
   long = Frozen.of(sealed(Tile { ..dotted([]).value, name: "W".repeat(24) }))
-  tiles = List.filled_by(100, number => numbered(number)) + [long]
+  tiles = numbered_tiles(100) + [long]
   tab = open_with_drawn(harbor().after_putting(i6, as_drawn(long)), tiles)
   (width, height) = each(windows)
   tab.resize(width, height)

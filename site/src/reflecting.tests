@@ -1,11 +1,11 @@
 // Mirroring and flipping the scene, from its menu.
 import test_tabs { BrowserTab, css, open_tab }
 import ./art/bitmap { color_in }
-import ./helpers/drawing { add_as, paint }
+import ./helpers/drawing { add_dot }
 import ./helpers/generated { generated }
 import ./helpers/page {
-  cell, choose, choose_file, contents, download, library_size, marks, notices, open_with, picture,
-  progress, stored_text,
+  cell, choose, choose_file, contents, download, in_cell, library_size, marks, notices,
+  open_listing, open_with, picture, progress, stored_text,
 }
 import ./rules/look { Look }
 import ./rules/palette { Palette }
@@ -22,13 +22,6 @@ fn grass(turn: Turn, palette: Palette) -> Look {
   Look.of(generated("Grass", :ines), turn, palette) else panic("Ines permits everything")
 }
 
-// Nearly every tile fits a sparse scene, and listing just one terrain keeps these tests quick.
-fn open_listing(terrain: Str, scene: Scene) -> BrowserTab {
-  tab = open_with(scene)
-  tab.click(terrain)
-  tab
-}
-
 // The selected cell, as in "P1: Stream by Kofi", and what the close-up says of its tile.
 fn selection(tab: BrowserTab) -> List<Text> {
   [tab.name_of(css(".cell[aria-pressed=true]"))] + tab.texts(css(".notes .muted"))
@@ -36,11 +29,6 @@ fn selection(tab: BrowserTab) -> List<Text> {
 
 fn placed_card(tab: BrowserTab) -> List<Text> {
   tab.texts(css(".offer:has(.placed) :is(.placed, .name, .artist, .treatment)"))
-}
-
-// The part of the scene's drawing that lies over a cell.
-fn over(column: Int, row: Int) -> Text {
-  ".board g[transform='translate({16 * column} {16 * row})']"
 }
 
 test "a stream goes round the corners with the selection, and three Undos bring it back" {
@@ -87,14 +75,17 @@ test "a clash goes with its tiles" {
   tab = open_listing("Meadow", scene_with([
     (7, 5, generated("Stream", :kofi)), (8, 5, generated("Grass", :ines)),
   ]))
-  expect progress(tab) == "142 holes · 2 tiles clash" and marks(tab, over(8, 5)) == [(0, 1)]
+  expect progress(tab) == "142 holes · 2 tiles clash"
+    and marks(tab, in_cell(".board", 8, 5)) == [(0, 1)]
   choose(tab, mirror)
   expect contents(tab, "I6") == "Stream by Kofi" and contents(tab, "H6") == "Grass by Ines"
-  expect progress(tab) == "142 holes · 2 tiles clash" and marks(tab, over(7, 5)) == [(15, 1)]
+  expect progress(tab) == "142 holes · 2 tiles clash"
+    and marks(tab, in_cell(".board", 7, 5)) == [(15, 1)]
   tab.click("Undo")
   choose(tab, flip)
   expect contents(tab, "H4") == "Stream by Kofi" and contents(tab, "I4") == "Grass by Ines"
-  expect progress(tab) == "142 holes · 2 tiles clash" and marks(tab, over(8, 3)) == [(0, 14)]
+  expect progress(tab) == "142 holes · 2 tiles clash"
+    and marks(tab, in_cell(".board", 8, 3)) == [(0, 14)]
 }
 
 test "crosses go with their holes" {
@@ -104,9 +95,12 @@ test "crosses go with their holes" {
     "Meadow",
     summer.after_putting(Cell { column: 0, row: 1 }, grass(:unturned, :autumn)),
   )
-  for crossed in [[over(0, 0), over(1, 1)], [over(15, 0), over(14, 1)]] {
+  for crossed in [[(0, 0), (1, 1)], [(15, 0), (14, 1)]] {
     expect tab.count(css(".board .dead-end")) == 2
-    for part in crossed { expect tab.count(css("{part} > .dead-end")) == 1 }
+    for (column, row) in crossed {
+      expect tab.count(css("{in_cell(".board", column, row)} > .dead-end")) == 1
+    }
+
     choose(tab, mirror)
   }
 }
@@ -114,9 +108,7 @@ test "crosses go with their holes" {
 test "a drawn tile is turned, adds nothing to the library, and opens in another browser" {
   set_time_limit(480s)
   tab = open_with(Scene())
-  for target in [cell("B5"), "Draw a tile"] { tab.click(target) }
-  paint(tab, [(1, 0)])
-  add_as(tab, "Dot")
+  add_dot(tab, "B5")
   drawn = tab.stored(:local, "drawn")
   for (item, name, x) in [(flip, "B5", 16 + 1), (mirror, "O5", 16 * 14 + 14)] {
     choose(tab, item)

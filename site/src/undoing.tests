@@ -2,10 +2,10 @@
 import test_tabs { BrowserTab, open_tab }
 import ./helpers/drawing { add_dot, draw_at }
 import ./helpers/page {
-  cards, cell, choose_file, contents, library_size, notices, open_with, open_with_drawn, progress,
-  stored_text,
+  cards, cell, choose_file, contents, library_size, notices, open_listing, open_with_drawn,
+  progress, stored_text,
 }
-import ./rules/samples { numbered, scene_with }
+import ./rules/samples { numbered, numbered_tiles, scene_with }
 import ./rules/saved { file_text }
 import ./rules/saved_tiles { SavedTiles }
 import ./rules/scene { Scene }
@@ -16,13 +16,6 @@ with test_tabs
 fn kept(tab: BrowserTab) -> List<Text> {
   saved = SavedTiles.read(tab.stored(:local, "drawn") else "") else panic("no text is refused")
   saved.tiles.map(tile => tile.name)
-}
-
-// Nearly every tile fits an empty scene, and listing just one terrain keeps these tests quick.
-fn open_empty() -> BrowserTab {
-  tab = open_with(Scene())
-  tab.click("Crag")
-  tab
 }
 
 test "a tile that I added outlasts Undo, a later edit and a reload, until I delete it" {
@@ -46,7 +39,7 @@ test "a tile that I added outlasts Undo, a later edit and a reload, until I dele
 
 test "undoing a file takes out its tile, and leaves the one that I added after it" {
   set_time_limit(480s)
-  tab = open_empty()
+  tab = open_listing("Crag", Scene())
   choose_file(tab, file_text(scene_with([(2, 0, numbered(0))])))
   add_dot(tab, "A1")
   tab.click(cell("B1"))
@@ -60,7 +53,7 @@ test "undoing a file takes out its tile, and leaves the one that I added after i
 
 test "a file's tile that I add again in the editor is mine, even if that changes nothing" {
   set_time_limit(480s)
-  tab = open_empty()
+  tab = open_listing("Crag", Scene())
   choose_file(tab, file_text(scene_with([(2, 0, numbered(0))])))
   draw_at(tab, "C1")
   for label in ["Add and place", "Undo"] { tab.click(label) }
@@ -69,7 +62,7 @@ test "a file's tile that I add again in the editor is mine, even if that changes
 
 test "an Undo that would pass 200 drawn tiles is refused, and changes nothing" {
   set_time_limit(960s)
-  tab = open_with_drawn(Scene(), List.filled_by(200, number => numbered(number)))
+  tab = open_with_drawn(Scene(), numbered_tiles(200))
   for label in ["Browse all", "About Sample 7 by Ines", "Delete", "Crag"] { tab.click(label) }
   add_dot(tab, "A1")
   tab.click("Undo")

@@ -25,6 +25,13 @@ pub fn open_with_drawn(scene: Scene, tiles: [Frozen<Tile>], browser: Str = "draw
   tab
 }
 
+// Nearly every tile fits a sparse scene, and listing just one terrain keeps a test quick.
+pub fn open_listing(terrain: Str, scene: Scene) -> BrowserTab {
+  tab = open_with(scene)
+  tab.click(terrain)
+  tab
+}
+
 // Harbor village with Lane by Ines placed at B5, which leaves 10 holes.
 pub fn open_lane_scene() -> BrowserTab {
   tab = open_tab("/")
@@ -43,6 +50,11 @@ pub fn choose_file(tab: BrowserTab, body: [u8]) {
   tab.add_file("scene.json", "application/json", body)
   choose(tab, "Open a file")
   tab.type(css("input[type=file]"), "scene.json")
+}
+
+pub fn open_sheet(tab: BrowserTab, title: Str) {
+  tab.click("Browse all")
+  tab.click("About {title}")
 }
 
 pub fn download(tab: BrowserTab, item: Str = "Save to a file") -> List<u8> {
@@ -71,6 +83,14 @@ pub fn library_size(tab: BrowserTab) -> Int {
 
 // The button of a cell such as "H6".
 pub fn cell(name: Str) -> Text { css(".cell[aria-label^='{name}:']") }
+
+// The selector of one tile's card, while a cell is selected. A title is as in "Lane by Ines".
+pub fn card(title: Str) -> Text { ".offer:has([aria-label='Place {title}'])" }
+
+// The selector of what's drawn over a cell, in one part of the page.
+pub fn in_cell(part: Str, column: Int, row: Int) -> Text {
+  "{part} g[transform='translate({16 * column} {16 * row})']"
+}
 
 // Each card on the shelf "exact", "near" or "all", as in "Lane by Ines".
 pub fn cards(tab: BrowserTab, shelf: Str) -> List<Text> {

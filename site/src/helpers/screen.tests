@@ -3,7 +3,6 @@
 import codec
 import test_tabs { BrowserTab, css }
 import ../art/bitmap { Bitmap }
-import ./page { png_of }
 import ../rules/look { Look }
 import ../rules/offers { FacetCounts, Filters }
 import ../rules/picture { Pixel, Side }
@@ -11,6 +10,7 @@ import ../rules/scene { Cell, Scene, all_cells }
 import ../rules/search { Candidate }
 import ../rules/survey
 import ../rules/tile { Artist, Terrain }
+import ./page { in_cell, png_of }
 
 pub fn title_of(look: Look) -> Text { "{look.tile.name} by {look.tile.artist.label}" }
 
@@ -26,12 +26,9 @@ fn expect_only(tab: BrowserTab, kind: Str, wanted: [Text]) {
   expect "{tab.count(css(kind))} of {kind}" == "{wanted.size} of {kind}"
 }
 
-fn in_cell(cell: Cell) -> Text {
-  "g[transform='translate({16 * cell.column} {16 * cell.row})']"
-}
-
 fn marks_in(part: Str, cell: Cell, pixels: [Pixel]) -> List<Text> {
-  pixels.map(pixel => "{part} {in_cell(cell)} > .mark[x='{pixel.x}'][y='{pixel.y}']")
+  place = in_cell(part, cell.column, cell.row)
+  pixels.map(pixel => "{place} > .mark[x='{pixel.x}'][y='{pixel.y}']")
 }
 
 fn marks_of_seams(scene: Scene) -> List<Text> {
@@ -39,7 +36,8 @@ fn marks_of_seams(scene: Scene) -> List<Text> {
 }
 
 fn expect_crosses(tab: BrowserTab, part: Str, holes: [Cell]) {
-  expect_only(tab, "{part} .dead-end", holes.map(hole => "{part} {in_cell(hole)} > .dead-end"))
+  crosses = holes.map(hole => "{in_cell(part, hole.column, hole.row)} > .dead-end")
+  expect_only(tab, "{part} .dead-end", crosses)
 }
 
 // The scene and the line under it, while no card is pointed at.
@@ -90,7 +88,8 @@ pub fn expect_trial(tab: BrowserTab, part: Str, way: Candidate, cell: Cell) {
 }
 
 fn expect_picture(tab: BrowserTab, part: Str, look: Look, cell: Cell) {
-  is_drawn = png_of(tab, "{part} {in_cell(cell)} > .trial") == Bitmap.of_picture(look.picture).png()
+  shown = png_of(tab, "{in_cell(part, cell.column, cell.row)} > .trial")
+  is_drawn = shown == Bitmap.of_picture(look.picture).png()
   expect is_drawn
 }
 

@@ -1,5 +1,5 @@
 import ./palette { Ink }
-import ./samples { dotted, numbered, scene_with }
+import ./samples { dotted, numbered, numbered_tiles, scene_with }
 
 test is_name {
   "T"                         => true
@@ -44,7 +44,7 @@ test "a palette has 29 different colors" (palette: Palette) {
 }
 
 test "there's room for 200 tiles, and then only for those again" {
-  tiles = List.filled_by(201, number => numbered(number))
+  tiles = numbered_tiles(201)
   full = Drawn().after_adding(tiles[..200]) else panic("200 fit")
   expect full.tiles == tiles[..200] and full.after_adding(tiles[190..200]) == full
   expect full.after_adding(tiles[200..]) is none

@@ -45,3 +45,8 @@ pub fn scene_with(placed: [(Int, Int, Frozen<Tile>)]) -> Scene {
 
 // A drawn tile of plain grass. Each number gives another.
 pub fn numbered(number: Int) -> Frozen<Tile> { Frozen.of(sealed(dotted([], id: number))) }
+
+// The first `count` of those, from number 0.
+pub fn numbered_tiles(count: Int) -> List<Frozen<Tile>> {
+  List.filled_by(count, number => numbered(number))
+}

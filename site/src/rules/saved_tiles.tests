@@ -1,5 +1,5 @@
 import ./drawn { sealed }
-import ./samples { dotted, numbered }
+import ./samples { dotted, numbered, numbered_tiles }
 
 fn restored_from(text: Str) -> RestoredTiles {
   SavedTiles.read(text)?.restore() else panic("no text is refused")
@@ -59,7 +59,7 @@ test "a tile can't take a generated one's id, or have a name that the editor ref
 }
 
 test "tiles past the limit are counted" {
-  tiles = List.filled_by(202, number => numbered(number))
+  tiles = numbered_tiles(202)
   restored = SavedTiles { tiles }.restore()
   expect restored.drawn.tiles == tiles[..200] and restored.surplus == 2
 }

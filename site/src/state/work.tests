@@ -1,4 +1,4 @@
-import test_tabs { BrowserTab, css, open_blank_tab, open_tab, role }
+import test_tabs { BrowserTab, css, open_blank_tab, open_tab }
 import ../helpers/page { cell, choose, choose_file, contents, notices, open_with, stored_text }
 import ../rules/scene { all_cells }
 
@@ -86,8 +86,7 @@ fn make_change(tab: BrowserTab, change: Change, shown: Str) {
     :mirror => choose(tab, "Mirror the scene")
     :flip => choose(tab, "Flip the scene")
     :new_scene => {
-      tab.click(role(:button, "Scene"))
-      tab.click("Winter pass")
+      choose(tab, "Winter pass")
       tab.click("Replace")
     }
     :open_file | :open_same => {

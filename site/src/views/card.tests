@@ -1,10 +1,10 @@
 import test_tabs { BrowserTab, css, open_tab, wait }
 import ../art/bitmap { color_in }
-import ../helpers/page { cards, cell, choose, choose_file, contents, png_of, stored_text }
+import ../helpers/page { card, cards, cell, choose, choose_file, contents, png_of, stored_text }
 
 with test_tabs
 
-const road_end = ".offer:has([aria-label='Place Road end by Ines'])"
+const road_end = card("Road end by Ines")
 const summer_dirt = 0xcfa56b
 
 test "a card's picture and warning follow its arrows, and start over at the next selection" {
@@ -84,7 +84,7 @@ test "whichever look a card is stepped to, it keeps while that look is listed" {
 }
 
 fn treatments(tab: BrowserTab, titles: [Text]) -> List<Text> {
-  titles.flat_map(title => tab.texts(css(".offer:has([aria-label='Place {title}']) .treatment")))
+  titles.flat_map(title => tab.texts(css("{card(title)} .treatment")))
 }
 
 test "an arrow that's pressed by key previews its card, wherever the pointer has gone" {

@@ -1,6 +1,6 @@
 import test_tabs { css, open_tab }
 import ../art/bitmap { color_in }
-import ../helpers/page { cell, contents, marks, png_of }
+import ../helpers/page { card, cell, contents, marks, picture, png_of }
 
 with test_tabs
 
@@ -9,7 +9,7 @@ test "a road that stops short is marked on just the four pixels where the road g
   tab.click(cell("B5"))
   tab.hover("Place Road end by Ines")
   expect tab.texts(css(".notes strong")) == ["4 pixels off."]
-  for part in [".loupe", ".board", ".offer:has([aria-label='Place Road end by Ines'])"] {
+  for part in [".loupe", ".board", card("Road end by Ines")] {
     expect marks(tab, part) == [(15, 6), (15, 7), (15, 8), (15, 9)]
     expect tab.attribute(css("{part} g:has(> .mark)"), "transform") == "translate(16 64)"
   }
@@ -18,7 +18,7 @@ test "a road that stops short is marked on just the four pixels where the road g
 test "the marks are the pixels that differ between the pictures that are really shown" {
   tab = open_tab("/")
   tab.click(cell("B5"))
-  scene = png_of(tab, "#scene-image")
+  scene = picture(tab)
   for name in ["Lane by Priya", "Lane by Bram", "Road end by Kofi", "Junction by Ines"] {
     tab.hover("Place {name}")
     tile = png_of(tab, ".loupe .trial")
@@ -68,5 +68,5 @@ test "a placed tile is described, and can be lifted out" {
     == ["Pine by Ines", "Forest · Upright", "Exact fit."]
   tab.click("Lift out")
   expect contents(tab, "D1") == "hole"
-  expect color_in(png_of(tab, "#scene-image"), 56, 8) is none
+  expect color_in(picture(tab), 56, 8) is none
 }

@@ -6,12 +6,12 @@ import ../helpers/drawing {
 }
 import ../helpers/generated { generated }
 import ../helpers/page {
-  cell, choose, contents, library_size, marks, notices, open_with, open_with_drawn, picture, png_of,
-  progress, stored_text,
+  card, cell, choose, contents, library_size, marks, notices, open_with, open_with_drawn, picture,
+  png_of, progress, stored_text,
 }
 import ../helpers/tuft { harbor_with_stream, harbor_with_tuft, tuft }
 import ../rules/look { Look }
-import ../rules/samples { as_drawn, numbered, scene_with }
+import ../rules/samples { as_drawn, numbered_tiles, scene_with }
 import ../rules/saved { Saved }
 import ../rules/saved_tiles { SavedTiles }
 import ../rules/scene { Scene }
@@ -196,7 +196,7 @@ test "the editor names a stranded hole just as the finished tile's card does" {
 
 test "with 200 drawn tiles, another is refused and stays in the editor, but one of them isn't" {
   set_time_limit(480s)
-  tab = open_with_drawn(harbor_with_stream(), List.filled_by(200, number => numbered(number)))
+  tab = open_with_drawn(harbor_with_stream(), numbered_tiles(200))
   before = (stored_text(tab), tab.stored(:local, "drawn"))
   draw_at(tab, "B5")
   tab.type("Artist", "Ines")
@@ -213,7 +213,7 @@ test "with 200 drawn tiles, another is refused and stays in the editor, but one 
 
 test "with 200 drawn tiles, the editor says that there's no room before any stroke" {
   set_time_limit(480s)
-  tab = open_with_drawn(Scene(), List.filled_by(200, number => numbered(number)))
+  tab = open_with_drawn(Scene(), numbered_tiles(200))
   tab.click("Crag")
   draw_at(tab, "A1")
   expect tab.has_text(css(".editor"), no_room)
@@ -227,7 +227,7 @@ test "with 200 drawn tiles, the editor says that there's no room before any stro
 
 test "the editor shows that there's no room just when a new tile would be refused" {
   set_time_limit(960s)
-  tiles = List.filled_by(200, number => numbered(number))
+  tiles = numbered_tiles(200)
   tab = open_with_drawn(harbor_with_stream(), tiles[..199])
   tab.resize(320, 640)
   tab.click(cell("I6"))
@@ -290,8 +290,7 @@ test "a near fit is mended into the tile that was missing, in one step of Undo" 
   set_time_limit(240s)
   tab = open_tab("/")
   for target in ["Place Stream by Kofi", cell("I6")] { tab.click(target) }
-  expect tab.texts(css(".offer:has([aria-label='Place Grass by Ines']) .treatment"))
-    == ["Not turned"]
+  expect tab.texts(css("{card("Grass by Ines")} .treatment")) == ["Not turned"]
   tab.click("Draw from this Grass by Ines")
   expect marks(tab, ".canvas") == [(0, 1)] and findings(tab) == "1 pixel off."
   tab.click("Match the borders")

@@ -1,6 +1,6 @@
 // The colors that a browser really paints, read from screenshots. These need `--scripts`.
 import test_tabs { BrowserTab, css, open_tab, wait }
-import ../helpers/page { cell }
+import ../helpers/page { card, cell }
 import ../rules/picture { Pixel, pixel_count, tile_size }
 
 data ScreenPoint { x: Int, y: Int }
@@ -23,7 +23,7 @@ fn photograph(name: Str, hole: Str, title: Str, turn: Str) -> BrowserTab {
   tab.resize(1920, 1400)
   tab.click(cell(hole))
   tab.hover("Place {title}")
-  expect tab.texts(css(".offer:has([aria-label='Place {title}']) .treatment")) == [turn]
+  expect tab.texts(css("{card(title)} .treatment")) == [turn]
   wait(1s)
   tab.screenshot(name)
   tab

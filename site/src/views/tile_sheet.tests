@@ -1,12 +1,11 @@
 import test_tabs { BrowserTab, css, open_tab }
-import ../helpers/page { cell, contents }
+import ../helpers/page { cell, contents, open_sheet }
 
 with test_tabs
 
 fn sheet_of(title: Str) -> BrowserTab {
   tab = open_tab("/")
-  tab.click("Browse all")
-  tab.click("About {title}")
+  open_sheet(tab, title)
   tab
 }
 
