@@ -5,6 +5,8 @@ import ../rules/samples { as_drawn, dotted, scene_with }
 import ./generated { generated }
 import ./page { cell, open_with, png_of }
 
+pub const discard_question = "Discard your drawing?"
+
 // Where the middle of the tile's pixel (x, y) is in the canvas.
 pub fn spot(tab: BrowserTab, x: Int, y: Int) -> (F64, F64) {
   scale = tab.bounding_box(css(".canvas")).width / 24.0

@@ -1,27 +1,17 @@
-import random
-import test_tabs { BrowserTab, css, open_tab, wait }
-import ../art/bitmap { Bitmap, color_in }
+// Painting a tile, its details, and the marks and warnings that it gets.
+import test_tabs { css, open_tab }
+import ../art/bitmap { color_in }
 import ../helpers/drawing {
   add_as, draw_at, drawing, findings, has_dots, open_corner, paint, point_at_pixel, spot,
 }
 import ../helpers/generated { generated }
-import ../helpers/page {
-  card, cell, choose, contents, library_size, marks, notices, open_with, open_with_drawn, picture,
-  png_of, progress, stored_text,
-}
-import ../helpers/tuft { harbor_with_stream, harbor_with_tuft, tuft }
+import ../helpers/page { card, choose, contents, marks, open_with, progress }
+import ../helpers/tuft { harbor_with_stream }
 import ../rules/look { Look }
-import ../rules/samples { as_drawn, numbered_tiles, scene_with }
-import ../rules/saved { Saved }
-import ../rules/saved_tiles { SavedTiles }
+import ../rules/samples { scene_with }
 import ../rules/scene { Scene }
 
 with test_tabs
-
-const question = "Discard your drawing?"
-
-const no_room =
-  "A browser holds up to 200 drawn tiles. There's no room for another until one is deleted."
 
 test "a click or a drag is one stroke, which can be undone, and the marks follow it" {
   set_time_limit(120s)
@@ -134,41 +124,6 @@ test "between two seasons, the borders can't be matched, and the page says why" 
   expect tab.attribute(css(".board g:has(> .dead-end)"), "transform") == "translate(16 16)"
 }
 
-test "a copy keeps its source's limits, and closing it changes nothing" {
-  set_time_limit(120s)
-  tab = open_tab("/")
-  before = picture(tab)
-  draw_at(tab, "I4")
-  expect drawing(tab) == Bitmap.of_picture(as_drawn(generated("Oak", :odile)).picture).png()
-  expect ["Name", "Artist", "Terrain"].map(field => tab.value(field)) == ["Oak", "odile", "forest"]
-  expect marks(tab, ".canvas") == [] and tab.is_checked("Upright") and tab.is_disabled("Upright")
-  for season in ["Autumn", "Winter", "Spring"] {
-    expect tab.is_disabled(season) and tab.is_disabled("{season} swap")
-  }
-
-  paint(tab, [(8, 8)])
-  for _ in 0..2 {
-    tab.press("escape")
-    expect tab.is_visible(question)
-    tab.press("escape")
-    expect not tab.is_visible(question)
-  }
-
-  // After a run of Escapes, Chromium sends each one to both dialogs, so the question comes back.
-  for _ in 0..5 { tab.press("escape") }
-  tab.click("Cancel")
-  expect color_in(drawing(tab), 8, 8) == 0xd9443f
-  for label in ["Close", "Discard"] { tab.click(label) }
-  expect tab.count(css("dialog")) == 0 and tab.is_disabled("Undo")
-  expect picture(tab) == before and library_size(tab) == 335
-
-  // The next drawing starts afresh, and closes without a question.
-  tab.click("Draw a tile")
-  expect tab.is_disabled("Undo stroke") and color_in(drawing(tab), 8, 8) != 0xd9443f
-  tab.click("Close")
-  expect tab.count(css("dialog")) == 0
-}
-
 test "a hole in Winter pass starts in winter" {
   set_time_limit(240s)
   tab = open_tab("/")
@@ -192,243 +147,4 @@ test "the editor names a stranded hole just as the finished tile's card does" {
   warnings = tab.texts(css(".offer:has(.placed) .strands"))
   expect said == (["Exact fit"] + warnings).map(part => "{part}.").join(" ")
   expect warnings == ["Nothing would fit J6"]
-}
-
-test "with 200 drawn tiles, another is refused and stays in the editor, but one of them isn't" {
-  set_time_limit(480s)
-  tab = open_with_drawn(harbor_with_stream(), numbered_tiles(200))
-  before = (stored_text(tab), tab.stored(:local, "drawn"))
-  draw_at(tab, "B5")
-  tab.type("Artist", "Ines")
-  paint(tab, [(8, 8)])
-  add_as(tab, "Sample 7")
-  expect notices(tab)
-    == ["A browser holds up to 200 drawn tiles. Delete one to make room for this."]
-  is_unchanged = (stored_text(tab), tab.stored(:local, "drawn")) == before
-  expect is_unchanged and has_dots(tab, [(8, 8)]) and tab.value("Name") == "Sample 7"
-
-  for label in ["Undo stroke", "Add and place"] { tab.click(label) }
-  expect contents(tab, "B5") == "Sample 7 by Ines" and library_size(tab) == 535
-}
-
-test "with 200 drawn tiles, the editor says that there's no room before any stroke" {
-  set_time_limit(480s)
-  tab = open_with_drawn(Scene(), numbered_tiles(200))
-  tab.click("Crag")
-  draw_at(tab, "A1")
-  expect tab.has_text(css(".editor"), no_room)
-  for label in ["Close", "Reset filters", "Browse all", "About Sample 7 by Ines", "Delete"] {
-    tab.click(label)
-  }
-
-  draw_at(tab, "A1")
-  expect not tab.has_text(css(".editor"), no_room)
-}
-
-test "the editor shows that there's no room just when a new tile would be refused" {
-  set_time_limit(960s)
-  tiles = numbered_tiles(200)
-  tab = open_with_drawn(harbor_with_stream(), tiles[..199])
-  tab.resize(320, 640)
-  tab.click(cell("I6"))
-
-  // Another tab changes the count while the editor is open, and then this one adds the 200th.
-  rounds: List<(Text, Int?, Bool)> = [
-    ("Draw a tile", some(200), true),
-    ("Draw a tile", some(199), false),
-    ("Draw from this Grass by Ines", none, true),
-  ]
-  for (opener, stored_count, is_full) in rounds {
-    tab.click(opener)
-    if stored_count is some(count) {
-      tab.store(:local, "drawn", SavedTiles { tiles: tiles[..count] }.text())
-    }
-
-    expect tab.is_visible(no_room) == is_full
-    if is_full {
-      box = tab.bounding_box(css(".editor p", text: no_room))
-      expect box.y > 0.0 and box.y + box.height < 640.0
-    }
-
-    // On a phone, the last refusal's message is still over the button.
-    tab.type("Name", "New")
-    tab.press("enter")
-    expect tab.count(css(".editor")) == Int(is_full)
-    if is_full { tab.click("Close") }
-  }
-}
-
-test "two tabs draw at once, and both tiles are kept" {
-  set_time_limit(240s)
-  (first, second) = (open_tab("/"), open_tab("/"))
-  draw_at(first, "B5")
-  draw_at(second, "I6")
-  add_as(first, "One")
-  add_as(second, "Two")
-  for tab in [first, second] {
-    expect contents(tab, "B5") == "One by Bram" and contents(tab, "I6") == "Two by Bram"
-    expect library_size(tab) == 337 and notices(tab) == []
-  }
-
-  second.click("Undo")
-  expect library_size(first) == 337 and contents(first, "I6") == "hole"
-  expect contents(first, "B5") == "One by Bram"
-  expect notices(first) == [] and first.is_disabled("Undo")
-}
-
-test "a tab that slept through another's change keeps the drawing, and adds it at the second try" {
-  set_time_limit(120s)
-  tab = open_corner()
-  tab.store(:local, "scene", Saved.of(harbor_with_stream()).text(), is_heard: false)
-  add_as(tab, "Late")
-  expect notices(tab) == ["Another tab has changed the scene, so that wasn't done."]
-  tab.click("Add and place")
-  expect contents(tab, "A1") == "Late by Bram" and contents(tab, "H6") == "Stream by Kofi"
-}
-
-test "a near fit is mended into the tile that was missing, in one step of Undo" {
-  set_time_limit(240s)
-  tab = open_tab("/")
-  for target in ["Place Stream by Kofi", cell("I6")] { tab.click(target) }
-  expect tab.texts(css("{card("Grass by Ines")} .treatment")) == ["Not turned"]
-  tab.click("Draw from this Grass by Ines")
-  expect marks(tab, ".canvas") == [(0, 1)] and findings(tab) == "1 pixel off."
-  tab.click("Match the borders")
-  expect drawing(tab) == Bitmap.of_picture(as_drawn(tuft()).picture).png()
-  expect color_in(drawing(tab), 0, 1) == 0x9bd162 and tab.is_visible("Changed 1 pixel.")
-
-  add_as(tab, "Tuft")
-  wait(1s)
-  expect tab.is_focused(cell("I6")) and tab.count(css(".board .trial")) == 0
-  expect progress(tab) == "9 holes" and library_size(tab) == 336
-  expect tab.stored(:local, "drawn") == SavedTiles { tiles: [tuft()] }.text()
-  tab.click("Undo")
-  expect progress(tab) == "10 holes" and library_size(tab) == 336
-  tab.click("Redo")
-  tab.reload()
-  expect contents(tab, "I6") == "Tuft by Ines"
-  expect picture(tab) == Bitmap.of_scene(harbor_with_tuft()).png()
-}
-
-test "a copy starts from the turn and palette that its card shows" {
-  set_time_limit(120s)
-  tab = open_tab("/")
-  for target in [cell("B5"), "Next look of Lane by Priya"] { tab.click(target) }
-  shown = png_of(tab, "[aria-label='Place Lane by Priya'] .trial")
-  tab.click("Draw from this Lane by Priya")
-  expect drawing(tab) == shown and contents(tab, "B5") == "hole"
-  expect tab.texts(css(".segmented [aria-pressed=true]")) == ["Summer"]
-  expect tab.is_disabled("Winter") and tab.is_disabled("Winter swap")
-  expect tab.is_enabled("Spring") and tab.is_enabled("Upright")
-  expect tab.count(css(".permits :checked")) == 0
-}
-
-fn ticks(tab: BrowserTab) -> List<Text> { tab.texts(css(".permits label:has(:checked)")) }
-
-test "retouching my own tile keeps its swaps, which I can untick" {
-  set_time_limit(480s)
-  tab = open_with(Scene())
-  tab.click("Meadow")
-  draw_at(tab, "A1")
-  paint(tab, [(1, 0)])
-  tab.click("Winter swap")
-  add_as(tab, "Dot")
-  tab.click("Draw a tile")
-  expect ticks(tab) == ["Winter swap"]
-  expect tab.is_disabled("Autumn swap") and tab.is_disabled("Spring swap")
-  paint(tab, [(8, 8)])
-  for target in ["Add and place", cell("B1")] { tab.click(target) }
-  expect library_size(tab) == 337
-
-  tab.click("Browse all")
-  for at in 1..=2 {
-    tab.click(css(".offer:nth-child({at}):has(.drawn-here) .pick"))
-    expect tab.is_visible("16 different looks")
-    tab.click("Close")
-  }
-
-  tab.click(cell("P9"))
-  dot = ".offer:nth-child(1):has(.drawn-here)"
-  tab.click(css("{dot} [aria-label^=Previous]"))
-  tab.click(css("{dot} .draw"))
-  expect tab.texts(css(".segmented [aria-pressed=true]")) == ["Winter"]
-  expect ticks(tab) == ["Summer swap"]
-  for label in ["Summer swap", "Add and place", "About this tile"] { tab.click(label) }
-  expect tab.is_visible("8 different looks")
-  for label in ["Close", "Draw from this Grass by Ines"] { tab.click(label) }
-  expect ticks(tab) == []
-}
-
-fn asks_at_reload(tab: BrowserTab) -> Bool {
-  before = tab.browser_messages().size
-  tab.reload()
-  tab.browser_messages()[before..] == ["Leave site?"]
-}
-
-test "a reload asks first while there's a drawing to lose, and not once it's discarded or added" {
-  set_time_limit(240s)
-  tab = open_tab("/")
-  draw_at(tab, "I6")
-  expect not asks_at_reload(tab)
-  endings: List<(List<Text>, Bool)> = [
-    ([], true),
-    (["Close"], true),
-    (["Close", "Cancel"], true),
-    (["Close", "Discard"], false),
-    (["Add and place"], false),
-  ]
-  for (labels, asks) in endings {
-    draw_at(tab, "I6")
-    paint(tab, [(8, 8)])
-    tab.type("Name", "Dot")
-    for label in labels { tab.click(label) }
-    expect (labels, asks_at_reload(tab)) == (labels, asks)
-  }
-}
-
-// A held stroke is one whose button is still down, so it can only come last.
-type Move = stroke | idle_stroke | held_stroke | undo | redo | match_borders | recolor | rename
-
-fn make_moves(tab: BrowserTab, moves: [Move]) {
-  draw_at(tab, "A1")
-  for at, move in moves {
-    match move {
-      :stroke => paint(tab, [(15, at)])
-      :idle_stroke => paint(tab, [(17, 8)])
-      :held_stroke => {
-        point_at_pixel(tab, 8, 8)
-        tab.pointer_down()
-      }
-      :undo => tab.press("ctrl+z")
-      :redo => tab.press("ctrl+shift+z")
-      :match_borders => tab.click("Match the borders")
-      :recolor => tab.click("Winter")
-      :rename => {
-        tab.type("Name", "Dot")
-        tab.focus("Close")
-      }
-    }
-  }
-}
-
-test "a reload asks just when Close would, whatever has been done in the editor" {
-  set_time_limit(480s)
-  var rng = random.new(1)
-  var runs: List<List<Move>> = Move.all.map(move => [move]) + [[:stroke, :undo]]
-  for _ in 0..8 {
-    runs.push(rng.sample(Move.all.filter(move => move != :held_stroke) + [:stroke, :undo], 4))
-  }
-
-  tab = open_corner()
-  tab.click("Close")
-  for moves in runs {
-    make_moves(tab, moves)
-    reload_asks = asks_at_reload(tab)
-    if moves.has(:held_stroke) { tab.pointer_up() }
-    make_moves(tab, moves)
-    tab.press("escape")
-    if moves.has(:held_stroke) { tab.pointer_up() }
-    expect (moves, reload_asks) == (moves, tab.is_visible(question))
-    if reload_asks { tab.click("Discard") }
-  }
 }
