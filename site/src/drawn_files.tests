@@ -2,6 +2,7 @@
 import json
 import test_tabs { css, open_tab, wait }
 import ./art/bitmap { Bitmap }
+import ./helpers/generated { generated }
 import ./helpers/page {
   cell, choose_file, contents, download, library_size, notices, open_with_drawn, picture, progress,
   stored_text,
@@ -56,6 +57,19 @@ test "a drawn tile that's a pixel short is left out, and the page names its hole
   expect notices(tab) == [
     "Left out 1 drawn tile that couldn't be used. Left out 1 entry of the file. That leaves a hole at I6.",
   ]
+}
+
+test "two drawn tiles that were renamed in a file are left out, and the rest of it opens" {
+  set_time_limit(240s)
+  scene = scene_with([(0, 0, numbered(0)), (1, 0, numbered(1)), (2, 0, generated("Grass", :ines))])
+  tab = open_tab("/")
+  choose_file(tab, file_text(scene).replace("Sample", "Renamed"))
+  expect notices(tab) == [
+    "Left out 2 drawn tiles that couldn't be used. Left out 2 entries of the file. That leaves holes at A1, B1.",
+  ]
+  expect progress(tab) == "143 holes" and tab.is_visible("What fits A1")
+  tab.click(cell("B1"))
+  expect library_size(tab) == 335
 }
 
 test "a file that would pass 200 drawn tiles is refused before any question, and changes nothing" {

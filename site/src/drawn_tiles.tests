@@ -1,17 +1,18 @@
 // Drawn tiles in the library: searching, deleting, storage and other tabs.
 import test_tabs { BrowserTab, css, open_tab, wait }
 import ./art/bitmap { Bitmap, color_in }
+import ./helpers/drawing { add_dot }
 import ./helpers/generated { generated, harbor }
 import ./helpers/page {
-  card, cards, cell, choose, contents, library_size, notices, open_sheet, open_with_drawn, picture,
-  progress,
+  card, cards, cell, choose, contents, library_size, notices, open_listing, open_sheet,
+  open_with_drawn, picture, progress,
 }
 import ./helpers/tuft { harbor_with_stream, harbor_with_tuft, tuft }
 import ./rules/drawn { sealed }
 import ./rules/samples { as_drawn, dotted, numbered }
 import ./rules/saved { Saved }
 import ./rules/saved_tiles { SavedTiles }
-import ./rules/scene { all_cells }
+import ./rules/scene { Scene, all_cells }
 import ./rules/tile { Tile }
 
 with test_tabs
@@ -40,6 +41,29 @@ test "a drawn tile is searched like any other, and can be deleted once it's lift
   expect tab.count(css(".tile-sheet")) == 0 and crosses(tab) == 1
   tab.click("Undo")
   expect crosses(tab) == 0 and contents(tab, "I6") == "hole"
+}
+
+test "a Delete that's refused names each cell in reading order, and leaves the sheet open" {
+  set_time_limit(480s)
+  tab = open_listing("Meadow", Scene())
+  add_dot(tab, "A2")
+  for target in [cell("C1"), "Place Dot by Bram", "About this tile", "Delete"] { tab.click(target) }
+  expect notices(tab) == ["Dot can't be deleted while the scene uses it at C1, A2."]
+  expect tab.texts(css(".tile-sheet h2")) == ["Dot by Bram"]
+  for target in ["Close", cell("B1")] { tab.click(target) }
+  expect library_size(tab) == 336
+}
+
+test "a drawn tile comes first among equally close fits, unless it has more warnings" {
+  set_time_limit(240s)
+  (dot, place, warnings) =
+    each<((Int, Int), Int, List<Text>)>(((8, 8), 1, []), ((15, 8), 88, ["Nothing would fit J6"]))
+  tab = open_tab("/")
+  add_dot(tab, "I6", dot: dot)
+  tab.click("Lift out")
+  exact = cards(tab, "exact")
+  expect exact.size == 98 and exact[place - 1] == "Dot by Bram"
+  expect tab.texts(css("{card("Dot by Bram")} .strands")) == warnings
 }
 
 test "a drawn tile outlasts its scene, comes first in the library, and lifts a warning" {

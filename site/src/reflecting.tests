@@ -4,8 +4,8 @@ import ./art/bitmap { color_in }
 import ./helpers/drawing { add_dot }
 import ./helpers/generated { generated }
 import ./helpers/page {
-  cell, choose, choose_file, contents, download, in_cell, library_size, marks, notices,
-  open_listing, open_with, picture, progress, stored_text,
+  card, cell, choose, choose_file, contents, download, in_cell, library_size, marks, notices,
+  open_lane_scene, open_listing, open_with, picture, progress, stored_text,
 }
 import ./rules/look { Look }
 import ./rules/palette { Palette }
@@ -29,6 +29,10 @@ fn selection(tab: BrowserTab) -> List<Text> {
 
 fn placed_card(tab: BrowserTab) -> List<Text> {
   tab.texts(css(".offer:has(.placed) :is(.placed, .name, .artist, .treatment)"))
+}
+
+fn shown_on(tab: BrowserTab, title: Str) -> List<Text> {
+  tab.texts(css("{card(title)} :is(.placed, .treatment, .stepper)"))
 }
 
 test "a stream goes round the corners with the selection, and three Undos bring it back" {
@@ -164,6 +168,21 @@ test "a card that was stepped to another look shows the placed one, even if its 
   for target in [cell("B5"), "Next look of Stream by Kofi"] { tab.click(target) }
   choose(tab, flip)
   expect placed_card(tab) == ["Placed", "Stream", "Kofi", "Flipped"]
+}
+
+test "after a flip, only the card of the selected cell's tile gives up its chosen look" {
+  set_time_limit(240s)
+  tab = open_lane_scene()
+  for title in ["Lane by Ines", "Lane by Kofi"] {
+    tab.click("Next look of {title}")
+    expect shown_on(tab, title) == ["Turned halfway", "2/4"]
+  }
+
+  choose(tab, flip)
+  expect shown_on(tab, "Lane by Ines") == ["Placed", "Flipped", "4/4"]
+  expect shown_on(tab, "Lane by Kofi") == ["Turned halfway", "2/4"]
+  expect notices(tab) == ["Flipped the scene. 27 upright tiles weren't turned."]
+  expect progress(tab) == "10 holes · 6 tiles clash"
 }
 
 test "an upright inn isn't flipped, so its road no longer joins, and the page says why" {

@@ -1,8 +1,11 @@
 // When a card's tile is tried in the scene, and when the scene shows just what's placed.
 import random { Rng }
-import test_tabs { BrowserTab, css, open_tab }
+import test_tabs { BrowserTab, css, open_blank_tab, open_tab, wait }
+import ./art/bitmap { Bitmap }
 import ./helpers/drawing { paint }
-import ./helpers/page { cards, cell }
+import ./helpers/generated { generated }
+import ./helpers/page { cards, cell, contents, png_of, progress }
+import ./rules/look { Look }
 
 with test_tabs
 
@@ -155,6 +158,15 @@ test "the scene shows what's placed, unless the pointer or the keys are on a car
   }
 }
 
+// Goes on to "Draw from this", in the card that has the focus.
+fn open_editor_by_keys(tab: BrowserTab) {
+  for _ in 0..3 {
+    if tab.count(css(".draw:focus")) == 0 { tab.press("tab") }
+  }
+
+  tab.press("enter")
+}
+
 test "a card that the keys are trying is tried again after a dialog, or another browser tab" {
   set_time_limit(120s)
   tab = open_tab("/")
@@ -166,12 +178,52 @@ test "a card that the keys are trying is tried again after a dialog, or another 
   visit_another_tab(tab)
   expect tried(tab) == first
 
-  for _ in 0..3 {
-    if tab.count(css(".draw:focus")) == 0 { tab.press("tab") }
-  }
-
-  tab.press("enter")
+  open_editor_by_keys(tab)
   expect tab.count(css(".editor")) == 1 and tried(tab) is none
   tab.press("escape")
   expect tried(tab) == first
+}
+
+test "on a touch screen, an arrow tries its card until the next tap elsewhere" {
+  set_time_limit(120s)
+
+  // On a phone, the close-up shows just its title.
+  (width, subtitles) = each<(Int, List<Text>)>((390, []), (1024, ["Road · Mirrored, turned left"]))
+  tab = open_blank_tab()
+  tab.add_touch_screen()
+  tab.resize(width, 844)
+  tab.visit("/")
+  for target in [cell("I6"), "Next look of Road end by Ines"] { tab.tap(target) }
+  expect tried(tab) == "Road end by Ines" and contents(tab, "I6") == "hole"
+  expect tab.texts(css(".notes .muted")) == subtitles
+  look = Look.of(generated("Road end", :ines), :mirrored_left, :summer) else panic("it's permitted")
+  expect png_of(tab, ".board .trial") == Bitmap.of_picture(look.picture).png()
+  tab.tap(css(".progress strong", text: "11 holes"))
+  expect tab.is_visible("I6 is a hole") and tried(tab) is none and contents(tab, "I6") == "hole"
+}
+
+test "with no cell selected, the keys try nothing, and open the first tile's sheet" {
+  set_time_limit(240s)
+  tab = open_tab("/")
+  tab.click("Fill all")
+  tab.reload()
+  expect tab.count(css(".cell[aria-pressed=true]")) == 0
+  expect progress(tab) == "Finished! Every border matches."
+  expect tab.is_visible("The whole library") and tab.is_visible("Pick a cell")
+  tab.press("t")
+  expect tried(tab) is none
+  tab.press("enter")
+  expect tab.texts(css(".tile-sheet h2")) == ["Grass by Ines"]
+}
+
+test "a tile that's added by the keys isn't covered by the card that it was drawn from" {
+  set_time_limit(120s)
+  tab = open_tab("/")
+  tab.press("t")
+  open_editor_by_keys(tab)
+  tab.type("Name", "Copy")
+  tab.press("enter")
+  wait(1s)
+  expect contents(tab, "H6") == "Copy by Ines" and tab.is_focused(cell("H6"))
+  expect tried(tab) is none
 }

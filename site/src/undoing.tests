@@ -2,8 +2,8 @@
 import test_tabs { BrowserTab, open_tab }
 import ./helpers/drawing { add_dot, draw_at }
 import ./helpers/page {
-  cards, cell, choose_file, contents, library_size, notices, open_listing, open_with_drawn,
-  progress, stored_text,
+  cards, cell, choose_file, contents, library_size, notices, open_listing, open_sheet,
+  open_with_drawn, progress, stored_text,
 }
 import ./rules/samples { numbered, numbered_tiles, scene_with }
 import ./rules/saved { file_text }
@@ -35,6 +35,22 @@ test "a tile that I added outlasts Undo, a later edit and a reload, until I dele
   expect cards(tab, "all")[0] == "Dot by Bram"
   for target in ["About Dot by Bram", "Delete", cell("I6")] { tab.click(target) }
   expect library_size(tab) == 335
+}
+
+test "a deleted tile comes back at Undo, goes at Redo, and outlasts the Undo of its placing" {
+  set_time_limit(480s)
+  tab = open_tab("/")
+  add_dot(tab, "I6")
+  tab.click("Lift out")
+  open_sheet(tab, "Dot by Bram")
+  for target in ["Delete", cell("I6")] { tab.click(target) }
+  expect library_size(tab) == 335
+  tab.click("Undo")
+  expect library_size(tab) == 336
+  tab.click("Redo")
+  expect library_size(tab) == 335
+  for _ in 0..3 { tab.click("Undo") }
+  expect contents(tab, "I6") == "hole" and progress(tab) == "11 holes" and library_size(tab) == 336
 }
 
 test "undoing a file takes out its tile, and leaves the one that I added after it" {

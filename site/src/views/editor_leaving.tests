@@ -1,6 +1,6 @@
 // When Close and a reload ask before a drawing is lost.
 import random
-import test_tabs { BrowserTab, open_tab }
+import test_tabs { BrowserTab, css, open_tab }
 import ../helpers/drawing { discard_question, draw_at, open_corner, paint, point_at_pixel }
 
 with test_tabs
@@ -30,6 +30,21 @@ test "a reload asks first while there's a drawing to lose, and not once it's dis
     for label in labels { tab.click(label) }
     expect (labels, asks_at_reload(tab)) == (labels, asks)
   }
+}
+
+test "with every stroke undone, the editor closes unasked, and keeps only its color" {
+  set_time_limit(120s)
+  tab = open_tab("/")
+  draw_at(tab, "I6")
+  tab.click("Sand")
+  paint(tab, [(8, 8)])
+  for label in ["Undo stroke", "Pick a color"] { tab.click(label) }
+  tab.press("escape")
+  expect tab.count(css("dialog")) == 0
+
+  tab.click("Draw a tile")
+  expect tab.name_of(css(".inks [aria-pressed=true]")) == "Sand"
+  expect tab.attribute("Pick a color", "aria-pressed") == "false" and tab.is_disabled("Redo stroke")
 }
 
 // A held stroke is one whose button is still down, so it can only come last.
