@@ -3,7 +3,7 @@ import extra/panes { Pane, Panes }
 import widgets/dialog
 import widgets/toasts
 import widgets/tooltips
-import ./state/finder
+import ./state/trying
 import ./views/tile_sheet { TileSheet }
 import ./views/editor { Editor }
 import ./views/keys { Help }
@@ -22,7 +22,7 @@ const layout = [
 const least_width_for_panes = 900
 
 view Page() {
-  <div class="app dark" on.keydown={keys.press(event)} on.pointerdown={finder.set_has_keys(false)}>
+  <div class="app dark" on.keydown={keys.press(event)} on.pointerdown={trying.pointer_pressed()}>
     <header class="top">
       <hgroup>
         <h1>"Tile That Fits Here"</h1>

@@ -8,7 +8,7 @@ import ../rules/palette { Ink }
 import ../rules/picture { Pixel, all_pixels }
 import ../rules/scene { Cell, Scene, all_cells }
 import ../rules/tile { Drawing }
-import ./finder
+import ./trying
 import ./work
 
 const question = "Discard your drawing?"
@@ -49,7 +49,7 @@ pub fn open(for_cell: Cell, start: Draft) {
   @matched_count = none
   @stroke = none
   @history.clear()
-  finder.point_at(none)
+  trying.editor_opened()
 }
 
 pub fn change_draft(change: fn(edit Draft)) {

@@ -8,6 +8,7 @@ import ../rules/shelves { shelve }
 import ../rules/tile { Artist, Terrain, TileId }
 import ../rules/survey
 import ./library
+import ./trying
 import ./work
 
 // In the first starter, this hole shows off exact fits, near fits and warnings.
@@ -24,13 +25,6 @@ pub var filters = Filters {}
 
 // The look that each card has been stepped to, by its tile's id.
 var chosen_looks = Map<TileId, Look>()
-
-// The id of the tile whose card is being tried, by the pointer or the keys.
-pub var pointed_at: TileId? = none
-
-// The card that has the focus or had it last, and whether the keys are trying it.
-var last_focused: TileId? = none
-var has_keys = false
 
 live candidates = if @selected is some(cell) {
   search.search(library.looks, work.scene, cell)
@@ -49,12 +43,12 @@ pub live has_exact_fit = @candidates.any(found => found.is_exact())
 pub live hides_a_tile =
   offers.offers(@candidates, Filters { tolerance: @filters.tolerance }).size > @listed.size
 
-live pointed_way = @listed
-  .first_where(offer => offer.tile_id == @pointed_at)
+live tried_way = @listed
+  .first_where(offer => offer.tile_id == trying.tried)
   .map(offer => offer.ways[way_number(offer)])
 
 // A card that says "Placed" stands for the cell's own look, and that's what a click leaves there.
-pub live previewed = @pointed_way.map(way => {
+pub live previewed = @tried_way.map(way => {
   if @placed is some(own) and own.look.is_like(way.look) { own } else { way }
 })
 
@@ -65,32 +59,15 @@ pub live placed: Candidate? = if @selected is some(cell) and work.scene.at(cell)
   none
 }
 
-pub fn point_at(tile_id: TileId?) { @pointed_at = tile_id }
-
-pub fn set_has_keys(are_on_card: Bool) { @has_keys = are_on_card }
-
-// The browser gives a card the focus back when a dialog closes, or its tab is shown again. That
-// tries the card only if the keys were trying it.
-pub fn focus_on(tile_id: TileId) {
-  if @has_keys or @last_focused != tile_id { @pointed_at = tile_id }
-  @last_focused = tile_id
-}
-
-fn end_preview() {
-  @pointed_at = none
-  @has_keys = false
-}
-
-// The preview ends, or after an undo it would look as if the tile were still there.
 pub fn place(cell: Cell, look: Look) {
   if not work.scene.shows(cell, look) { work.put(cell, look) }
-  end_preview()
+  trying.placed_or_selected()
 }
 
 pub fn select(cell: Cell?) {
   if cell != @selected { @chosen_looks.clear() }
   @selected = cell
-  end_preview()
+  trying.placed_or_selected()
   Window.scroll("results", 0, 0)
 }
 
@@ -116,7 +93,7 @@ pub fn way_number(offer: Offer) -> Int {
 pub fn step(offer: Offer, change: Int) {
   number = (way_number(offer) + change).floor_mod(offer.ways.size)
   @chosen_looks[offer.tile_id] = offer.ways[number].look
-  @pointed_at = offer.tile_id
+  trying.arrow_used(offer.tile_id)
 }
 
 pub fn set_filters(next: Filters) { @filters = next }

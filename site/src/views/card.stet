@@ -6,39 +6,25 @@ import ../rules/scene { Cell }
 import ../rules/search { Candidate }
 import ../state/editor
 import ../state/finder
+import ../state/trying
 import ../state/work
 import ./pictures { InPlace, TileImage, Trial }
 import ./steady { Overlaid, Steady }
 import ./tile_sheet
 import ./words
 
-// A card that's removed, or drawn anew on the other shelf, hears of no pointer or focus leaving.
-task end_preview_with_its_card {
-  restart on finder.pointed_at
-
-  tile_id = finder.pointed_at else return
-  await Window.wait_for_match("#card-{tile_id.text()}")
-  finder.point_at(none)
-}
-
 pub view Card(offer: Offer) {
-  var has_pointer = false
+  live card = trying.card(offer.tile_id)
   live number = finder.way_number(offer)
   live way = offer.ways[@number]
 
   <li
-    id="card-{offer.tile_id.text()}"
+    id={trying.card_id(offer.tile_id)}
     class="offer"
-    on.pointerenter={
-      @has_pointer = true
-      finder.point_at(offer.tile_id)
-    }
-    on.pointerleave={
-      @has_pointer = false
-      finder.point_at(none)
-    }
-    on.focusin={finder.focus_on(offer.tile_id)}
-    on.focusout={if not @has_pointer { finder.point_at(none) }}
+    on.pointerenter={@card.pointer_entered()}
+    on.pointerleave={@card.pointer_left()}
+    on.focusin={@card.focus_entered()}
+    on.focusout={@card.focus_left()}
   >
     if finder.selected is some(cell) {
       <Fitting way={@way} cell={cell}/>

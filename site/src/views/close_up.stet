@@ -1,4 +1,4 @@
-// The selected cell, magnified, with the tile that's pointed at or else the one that's there.
+// The selected cell, magnified, with the tile that's being tried or else the one that's there.
 import icons { Icon }
 import ../rules/scene { Cell }
 import ../rules/search { Candidate }

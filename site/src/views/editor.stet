@@ -9,7 +9,6 @@ import ../rules/picture { tile_size }
 import ../rules/scene { Cell }
 import ../rules/tile { Artist, Terrain }
 import ../state/editor
-import ../state/finder
 import ../state/library
 import ../state/store
 import ../state/work
@@ -198,15 +197,13 @@ fn outcome(changed: Int, left: Unmatchable, palette: Palette) -> Text {
 
 fn pixels(count: Int) -> Text { count.with_noun("pixel", "pixels") }
 
-// The card that the editor was opened from would get the focus back, and cover the new tile with
-// its preview.
+// The focus goes to the new tile. If it went back to a card, that card's tile could cover it.
 action add_and_place(cell: Cell) {
   skip if running
 
   if not editor.add_and_place(cell) { return }
   await next_draw()
   Window.focus("cell-{cell.index()}")
-  finder.point_at(none)
 }
 
 view Details(cell: Cell) {

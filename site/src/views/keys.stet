@@ -3,6 +3,7 @@ import widgets/dialog
 import widgets/shortcuts { Command }
 import ../state/finder
 import ../state/store
+import ../state/trying
 import ../state/work
 
 type Deed = next_hole | go_to_tiles | lift_out | browse | undo | redo | help
@@ -23,10 +24,7 @@ var shows_help = false
 pub fn show_help() { @shows_help = true }
 
 pub fn press(event: KeyEvent) {
-  if event.key == "Tab" and not (event.ctrl or event.alt or event.meta) {
-    finder.set_has_keys(true)
-  }
-
+  trying.key_pressed(event)
   deed = @listener.press(event, commands) else return
   match deed {
     :next_hole => finder.select_next_hole()
@@ -39,11 +37,9 @@ pub fn press(event: KeyEvent) {
   }
 }
 
-// The first card may still have the focus from the last hole, and then it wouldn't hear of this.
 fn go_to_tiles() {
   Window.focus_match(".offer .pick", 0)
-  finder.set_has_keys(true)
-  finder.point_at(finder.listed.first()?.tile_id)
+  trying.keys_jumped_to(finder.listed.first()?.tile_id)
 }
 
 pub view Help() {
