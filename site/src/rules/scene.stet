@@ -19,6 +19,8 @@ pub fn Cell.index(self) -> Int { @row * columns + @column }
 // A cell is named as in a spreadsheet, so the top left one is A1.
 pub fn Cell.name(self) -> Text { "{Char('A' + u8(@column))}{@row + 1}" }
 
+pub fn names_of(cells: [Cell]) -> Text { cells.map(cell => cell.name()).join(", ") }
+
 // Returns none past the scene's edge.
 pub fn Cell.beside(self, side: Side) -> Cell? {
   claim every other: Cell { (result == other) == lies_beside(self, side, other) }

@@ -3,7 +3,9 @@ import uploads
 import widgets/menus
 import ../art/starters { Starter }
 import ../rules/reflection { Reflection }
+import ../state/downloads
 import ../state/finder
+import ../state/opening
 import ../state/store
 import ../state/work
 import ./keys
@@ -46,13 +48,13 @@ pub view Toolbar() {
 action open(starter: Starter?) {
   skip if running
 
-  if await work.start_over(starter) { finder.select(work.scene.holes().first()) }
+  if await opening.start_over(starter) { finder.select(work.scene.holes().first()) }
 }
 
 action open_file(file: File) {
   queue if running
 
-  if await work.open_file(file) { finder.select(work.scene.holes().first()) }
+  if await opening.open_file(file) { finder.select(work.scene.holes().first()) }
 }
 
 fn reflect(how: Reflection) {
@@ -81,12 +83,12 @@ view SceneMenu() {
     <menus.MenuItem on.click={Window.click_match("#file-chooser", 0)}>
       <Icon name={icons.folder_open}/>"Open a file"
     </menus.MenuItem>
-    <menus.MenuItem on.click={work.save_to_file()}>
+    <menus.MenuItem on.click={downloads.save_to_file()}>
       <Icon name={icons.save}/>"Save to a file"
     </menus.MenuItem>
     <hr/>
     for scale in [1, 4] {
-      <menus.MenuItem on.click={work.download(scale)}>
+      <menus.MenuItem on.click={downloads.save_png(scale)}>
         <Icon name={icons.download}/>"Download PNG at {scale}×"
       </menus.MenuItem>
     }
