@@ -8,9 +8,12 @@ pub const undo_steps = 200
 
 pub data Version { scene: Saved, drawn: Drawn }
 
-data Step { version: Version, added: List<TileId> }
+// A step remembers what `History.added` was at its version. Delete drops a tile from that list, so
+// without this, a tile that Undo brought back could be taken out by the next Undo.
+data Step { version: Version, added_then: List<TileId> }
 
-// `added` has the tiles that were added in the editor, and haven't been deleted since.
+// `added` has the tiles that were added in the editor, and haven't been deleted since. Undo
+// leaves those in the library.
 pub type History { steps: undo.History<Step>, added: List<TileId> = [] }
 
 pub fn History.new() -> History {
@@ -24,12 +27,12 @@ pub fn History.can_redo(self) -> Bool { @steps.can_redo() }
 pub fn History.record(edit self, before: Version, after: Version) {
   claim every tile in after.drawn.tiles { @added.has(tile.id) == (old @added).has(tile.id) }
 
-  @steps.record(Step { version: before, added: @added })
+  @steps.record(Step { version: before, added_then: @added })
   @added.retain(id => after.drawn.tiles.any(tile => tile.id == id))
 }
 
 // Notes that a tile was added in the editor, which it can be even if a file has brought it already.
-pub fn History.keep(edit self, id: TileId) {
+pub fn History.note_added(edit self, id: TileId) {
   claim @added.has(id) and every other in old @added { @added.has(other) }
 
   if not @added.has(id) { @added.push(id) }
@@ -49,20 +52,20 @@ pub fn History.undo(edit self, now: Version) -> Version? {
 
   claim if fails { identical(self, old self) }
 
-  var steps = @steps, step = Step { version: now, added: @added }
+  var steps = @steps, step = Step { version: now, added_then: @added }
   if not steps.undo(edit step) { return none }
   kept = now.drawn.tiles.filter(tile => @added.has(tile.id))
   drawn = step.version.drawn.after_adding(kept) else fail NoRoom {}
   @steps = steps
-  for id in step.added { @keep(id) }
+  for id in step.added_then { @note_added(id) }
   Version { ..step.version, drawn }
 }
 
 // Returns none if there's no step to redo. This goes back to just what an Undo left, so it takes
 // away only a tile that the step deleted.
 pub fn History.redo(edit self, now: Version) -> Version? {
-  var step = Step { version: now, added: @added }
+  var step = Step { version: now, added_then: @added }
   if not @steps.redo(edit step) { return none }
-  @added = step.added
+  @added = step.added_then
   step.version
 }

@@ -126,7 +126,7 @@ fn play(moves: [Move], room: Int) {
 
         next = Version { scene: saved_with(model.placed), drawn }
         if next != now { history.record(now, next) }
-        if move is :add(number) { history.keep(tile_of(number).id) }
+        if move is :add(number) { history.note_added(tile_of(number).id) }
         now = next
       }
     }

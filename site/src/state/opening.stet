@@ -8,7 +8,7 @@ import ../rules/scene { Scene }
 import ../rules/tile { Tile }
 import ./damage
 import ./generated
-import ./store { no_room }
+import ./library { no_room }
 import ./work
 
 // With no starter, this opens an empty scene. Returns false if it wasn't opened.
@@ -37,7 +37,7 @@ fn refuse_file() -> Bool {
 }
 
 fn replace_with(next: Scene, carried: [Frozen<Tile>]) -> Bool {
-  if store.drawn.after_adding(carried) is none { return refuse_file() }
+  if library.drawn.after_adding(carried) is none { return refuse_file() }
   if has_own_work() {
     detail = "Only one scene is kept. Undo can bring yours back within {undo_steps} steps, "
       + "unless you close or reload the page, or change the scene in another tab. "
@@ -48,7 +48,7 @@ fn replace_with(next: Scene, carried: [Frozen<Tile>]) -> Bool {
   }
 
   // Another tab may have drawn or deleted tiles while the question was open.
-  drawn = store.drawn.after_adding(carried) else return refuse_file()
+  drawn = library.drawn.after_adding(carried) else return refuse_file()
   work.replace_all(next, drawn)
 }
 

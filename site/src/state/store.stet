@@ -1,16 +1,16 @@
-// What the browser keeps, which is one scene and the drawn tiles, and the history of both.
+// What the browser keeps, which is one scene and the drawn tiles, and the history of both. The
+// views don't use this. They make their changes through work.stet.
 import storage
 import widgets/toasts
 import ../art/starters { Starter }
-import ../rules/drawn { Drawn, most_drawn }
-import ../rules/history { History, NoRoom, Version }
+import ../rules/drawn { Drawn }
+import ../rules/history { History, Version }
 import ../rules/saved { Saved }
 import ../rules/saved_tiles { SavedTiles }
 import ../rules/tile { TileId }
 import ./generated
 
-pub const first_starter = Starter.harbor
-pub const no_room = "A browser holds up to {most_drawn} drawn tiles."
+internal const first_starter = Starter.harbor
 
 var history = History()
 
@@ -41,12 +41,12 @@ fn tiles_text(saved: SavedTiles) -> Text {
   if saved.illegible == 0 { saved.text() } else { "{saved.text()}\n" }
 }
 
-pub live saved_scene = @scene_slot.value
-pub live is_unreadable = @scene_slot.is_unreadable
-pub live restored_tiles = @tiles_slot.value.restore()
-pub live drawn = @restored_tiles.drawn
-pub live can_undo = @history.can_undo()
-pub live can_redo = @history.can_redo()
+internal live saved_scene = @scene_slot.value
+internal live is_unreadable = @scene_slot.is_unreadable
+internal live restored_tiles = @tiles_slot.value.restore()
+internal live drawn = @restored_tiles.drawn
+internal live can_undo = @history.can_undo()
+internal live can_redo = @history.can_redo()
 
 // Undo mustn't erase what another tab has done, so a change from there clears the history.
 fn follow_other_tab() {
@@ -61,32 +61,27 @@ fn read_both_again() {
 }
 
 // Saves `next` as one step of Undo. Returns false if another tab got there first.
-pub fn step(before: Version, next: Version) -> Bool {
+internal fn step(now: Version, next: Version) -> Bool {
   if not save(next) { return false }
-  @history.record(before, next)
+  @history.record(now, next)
   true
 }
 
 // From now on, no Undo takes this tile out of the library.
-pub fn keep(id: TileId) { @history.keep(id) }
+internal fn note_added(id: TileId) { @history.note_added(id) }
 
-pub fn step_back() {
-  before = @history.undo(Version { scene: @saved_scene, drawn: @drawn }) catch NoRoom(_) {
-    toasts.show("{no_room} Undo would pass that, so nothing was undone.", kind: :error)
-    return
-  }
-
-  if before is some(version) { _ = save(version) }
+// Fails with NoRoom, and changes nothing, if that would pass the limit on drawn tiles.
+internal fn step_back(now: Version) {
+  if @history.undo(now) is some(before) { _ = save(before) }
 }
 
-pub fn step_forward() {
-  after = @history.redo(Version { scene: @saved_scene, drawn: @drawn }) else return
-  _ = save(after)
+internal fn step_forward(now: Version) {
+  if @history.redo(now) is some(after) { _ = save(after) }
 }
 
 // A tab that was frozen may have missed another's save. What was chosen for the old scene may not
 // fit the new one, so this then saves nothing, and returns false.
-pub fn save(next: Version) -> Bool {
+internal fn save(next: Version) -> Bool {
   shown = (copy @saved_scene, @is_unreadable, copy @tiles_slot.value)
   read_both_again()
   if (@saved_scene, @is_unreadable, @tiles_slot.value) != shown {

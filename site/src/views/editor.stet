@@ -10,7 +10,6 @@ import ../rules/scene { Cell }
 import ../rules/tile { Artist, Terrain }
 import ../state/editor
 import ../state/library
-import ../state/store
 import ../state/work
 import ./pictures { AtCell, InPlace, Trial }
 import ./words
@@ -54,9 +53,9 @@ pub view Editor() {
         <Icon name={icons.x}/>
       </button>
     </header>
-    if store.drawn.is_full() {
+    if library.drawn.is_full() {
       <p class="alert warning no-room" role="alert">
-        "{store.no_room} There's no room for another until one is deleted."
+        "{library.no_room} There's no room for another until one is deleted."
       </p>
     }
     <div class="halves">

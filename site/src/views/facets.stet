@@ -3,11 +3,11 @@ import ../rules/offers { Filters }
 import ../rules/search { most_clashes }
 import ../rules/tile { Artist, Terrain }
 import ../state/finder
-import ../state/store
+import ../state/library
 import ./steady { Steady }
 
 pub view Facets() {
-  <div class="facets" class.long-counts={not store.drawn.tiles.is_empty()}>
+  <div class="facets" class.long-counts={not library.drawn.tiles.is_empty()}>
     <Facet name="Artist">
       for artist in Artist.all {
         <Choice

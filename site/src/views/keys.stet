@@ -2,7 +2,6 @@
 import widgets/dialog
 import widgets/shortcuts { Command }
 import ../state/finder
-import ../state/store
 import ../state/trying
 import ../state/work
 
@@ -31,8 +30,8 @@ pub fn press(event: KeyEvent) {
     :go_to_tiles => go_to_tiles()
     :lift_out => if finder.selected is some(cell) { work.put(cell, none) }
     :browse => finder.select(none)
-    :undo => store.step_back()
-    :redo => store.step_forward()
+    :undo => work.undo()
+    :redo => work.redo()
     :help => show_help()
   }
 }

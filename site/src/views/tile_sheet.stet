@@ -8,7 +8,6 @@ import ../rules/survey { holes_joined_by }
 import ../rules/tile { Tile }
 import ../state/finder
 import ../state/library
-import ../state/store
 import ../state/work
 import ./pictures { InPlace, TileImage, Trial }
 import ./steady { Overlaid, Steady }
@@ -20,7 +19,7 @@ pub fn open(look: Look) { @opened = look }
 
 // Another tab may delete the tile, and then it mustn't be placed from here.
 task close_if_deleted {
-  restart on store.drawn
+  restart on library.drawn
 
   if @opened is some(look) and not library.tiles.has(look.tile) { @opened = none }
 }

@@ -6,7 +6,6 @@ import ../rules/reflection { Reflection }
 import ../state/downloads
 import ../state/finder
 import ../state/opening
-import ../state/store
 import ../state/work
 import ./keys
 
@@ -17,8 +16,8 @@ pub view Toolbar() {
       class="ghost icon"
       aria-label="Undo"
       data-tip="Undo"
-      disabled={not store.can_undo}
-      on.click={store.step_back()}
+      disabled={not work.can_undo}
+      on.click={work.undo()}
     >
       <Icon name={icons.undo_2}/>
     </button>
@@ -27,8 +26,8 @@ pub view Toolbar() {
       class="ghost icon"
       aria-label="Redo"
       data-tip="Redo"
-      disabled={not store.can_redo}
-      on.click={store.step_forward()}
+      disabled={not work.can_redo}
+      on.click={work.redo()}
     >
       <Icon name={icons.redo_2}/>
     </button>
