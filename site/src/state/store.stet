@@ -34,7 +34,7 @@ live tiles_slot = storage.slot(
 // A slot skips a save that would give the same text as the value that it has. The line break tells
 // a damaged value from what's left of it, so that the damage is saved over.
 fn scene_text(saved: Saved) -> Text {
-  if saved.illegible.is_empty() { saved.text() } else { "{saved.text()}\n" }
+  if saved.illegible_cells.is_empty() { saved.text() } else { "{saved.text()}\n" }
 }
 
 fn tiles_text(saved: SavedTiles) -> Text {
