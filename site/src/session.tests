@@ -263,7 +263,7 @@ fn Model.take_step(edit self, tab: BrowserTab, step: Step, edit rng: Rng) -> Boo
     }
     :swaps => {
       tab.click("Palette swaps")
-      @filters.allows_recolors = not @filters.allows_recolors
+      @filters.allows_swaps = not @filters.allows_swaps
     }
     :tolerance => {
       if @selected is none { return false }

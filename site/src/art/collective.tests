@@ -49,7 +49,7 @@ test "each picture is kept in its plainest look" {
         way = Look.of(tile, turn, palette) else continue
         kept = looks.first_where(look => look.picture == way.picture) else panic("it's missing")
         expect way.is_turned() or not kept.is_turned()
-        expect way.is_recolored() or not kept.is_recolored()
+        expect way.is_swapped() or not kept.is_swapped()
       }
     }
   }
@@ -78,7 +78,7 @@ test "whatever a saved scene can name still looks the same, and has the same tit
     for turn in Turn.all {
       for palette in Palette.all {
         look = Look.of(tile, turn, palette) else continue
-        var bytes = concat(["{turn.name} {palette.name} {look.is_recolored()}"])
+        var bytes = concat(["{turn.name} {palette.name} {look.is_swapped()}"])
         for color in look.picture { bytes.put_be32(color) }
         sum = crc.crc32(sum, bytes)
       }

@@ -178,7 +178,7 @@ pub fn expect_facets(tab: BrowserTab, counts: FacetCounts, filters: Filters) {
     chosen.map(label => ".choice [aria-label='{label}']:checked"),
   )
   expect tab.is_checked("Turns") == filters.allows_turns
-  expect tab.is_checked("Palette swaps") == filters.allows_recolors
+  expect tab.is_checked("Palette swaps") == filters.allows_swaps
 }
 
 // The sheet of one look, with the backward search.

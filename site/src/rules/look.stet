@@ -27,10 +27,12 @@ pub fn Look.of(tile: Frozen<Tile>, turn: Turn, palette: Palette) -> Look? {
 }
 
 pub fn Look.is_turned(self) -> Bool { @turn != :unturned }
-pub fn Look.is_recolored(self) -> Bool { @palette != @tile.palette }
+pub fn Look.is_swapped(self) -> Bool { @palette != @tile.palette }
 
 // A file may name a picture by another turn or palette than the one that it's listed under.
-pub fn Look.is_like(self, other: Look) -> Bool { @tile == other.tile and @picture == other.picture }
+pub fn Look.has_same_tile_and_pixels(self, other: Look) -> Bool {
+  @tile == other.tile and @picture == other.picture
+}
 
 // The same picture, under the first turn that gives it. That's the one that `looks_of` keeps.
 pub fn Look.plainest(self) -> Look {
@@ -131,17 +133,20 @@ spec fn has_every_turn(looks: [Look], tile: Tile, palette: Palette) -> Bool {
 
 // Whatever turn and palette a file gives a tile, just one of the looks that are listed is taken for
 // it, and that has its pixels.
-pub proof fn just_one_is_like(placed: Look) {
+pub proof fn just_one_counts_as_placed(placed: Look) {
   spec listed = looks_of(placed.tile)
-  claim any look in listed { look.is_like(placed) }
+  claim any look in listed { look.has_same_tile_and_pixels(placed) }
   claim every later in 0..listed.size {
     every earlier in 0..later {
-      not (listed[earlier].is_like(placed) and listed[later].is_like(placed))
+      not (listed[earlier].has_same_tile_and_pixels(placed)
+        and listed[later].has_same_tile_and_pixels(placed))
     }
   }
 
   claim every look: Look {
-    if look.is_like(placed) { look.tile == placed.tile and look.picture == placed.picture }
+    if look.has_same_tile_and_pixels(placed) {
+      look.tile == placed.tile and look.picture == placed.picture
+    }
   }
 }
 

@@ -9,7 +9,7 @@ pub data Filters {
   artists: List<Artist> = [],  // With none chosen, a facet lets everything through.
   terrains: List<Terrain> = [],
   allows_turns: Bool = true,
-  allows_recolors: Bool = true,
+  allows_swaps: Bool = true,
   tolerance: Tolerance = 8,
 }
 
@@ -21,7 +21,7 @@ pub spec fn passes(way: Candidate, filters: Filters) -> Bool {
 pub spec fn is_wanted(look: Look, filters: Filters) -> Bool {
   tile = look.tile
   if look.turn != :unturned and not filters.allows_turns { return false }
-  if look.palette != tile.palette and not filters.allows_recolors { return false }
+  if look.palette != tile.palette and not filters.allows_swaps { return false }
   (filters.artists.size == 0 or any artist in filters.artists { artist == tile.artist })
     and (filters.terrains.size == 0 or any terrain in filters.terrains { terrain == tile.terrain })
 }
@@ -37,7 +37,7 @@ pub fn Filters.admits(self, found: Candidate) -> Bool {
     and @wants_artist(look.tile.artist)
     and @wants_terrain(look.tile.terrain)
     and (@allows_turns or not look.is_turned())
-    and (@allows_recolors or not look.is_recolored())
+    and (@allows_swaps or not look.is_swapped())
 }
 
 fn Filters.wants_artist(self, artist: Artist) -> Bool {
@@ -70,7 +70,7 @@ pub spec fn deserves_listing(way: Candidate, candidates: [Candidate], filters: F
 
 // Returns the tiles that pass the filters, with the best first.
 pub fn offers(candidates: [Candidate], filters: Filters) -> List<Offer> {
-  claim every offer in result { is_sound(offer, candidates, filters) }
+  claim every offer in result { is_valid_card(offer, candidates, filters) }
 
   claim every found in candidates {
     if deserves_listing(found, candidates, filters) {
@@ -93,7 +93,7 @@ pub fn offers(candidates: [Candidate], filters: Filters) -> List<Offer> {
   var listed = List<Offer>()
   for tile_id, ways in groups {
     invariant every offer in listed {
-      is_sound(offer, candidates, filters) and not _rest.has(offer.tile_id)
+      is_valid_card(offer, candidates, filters) and not _rest.has(offer.tile_id)
     }
 
     invariant listed.all_distinct(offer => offer.tile_id)
@@ -118,7 +118,7 @@ pub spec fn is_closest_first(cards: [Offer]) -> Bool {
 }
 
 // A card has some ways of one tile, which all deserve to be there, and starts at the closest.
-pub spec fn is_sound(offer: Offer, candidates: [Candidate], filters: Filters) -> Bool {
+pub spec fn is_valid_card(offer: Offer, candidates: [Candidate], filters: Filters) -> Bool {
   offer.ways.size > 0
     and (every way in offer.ways {
       way.look.tile.id == offer.tile_id
@@ -175,7 +175,7 @@ fn best_of(ways: [Candidate]) -> List<Candidate> {
 }
 
 fn rank(way: Candidate) -> (Int, Int, Bool) {
-  (way.clashes.size, way.dead_ends.size, way.look.is_recolored())
+  (way.clashes.size, way.dead_ends.size, way.look.is_swapped())
 }
 
 // How many tiles each choice would list if it were the only one in its facet. The counts are in the

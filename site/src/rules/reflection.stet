@@ -92,7 +92,7 @@ pub fn Reflection.of_scene(self, scene: Scene) -> Scene {
 }
 
 // The turns aren't compared, since a file that was edited by hand may give a picture another name.
-pub fn are_alike(scene: Scene, other: Scene) -> Bool {
+pub fn are_equal_but_for_turn_names(scene: Scene, other: Scene) -> Bool {
   claim result == (every cell: Cell { shown_at(scene, cell) == shown_at(other, cell) })
 
   proof all_cells_has_each_once()
@@ -110,7 +110,7 @@ spec fn shown_at(scene: Scene, cell: Cell) -> (Frozen<Tile>, Palette, Frozen<Pic
 
 // Doing it twice gives back every hole, tile, palette and pixel.
 pub proof fn twice_gives_it_back(how: Reflection, scene: Scene) {
-  claim are_alike(how.of_scene(how.of_scene(scene)), scene)
+  claim are_equal_but_for_turn_names(how.of_scene(how.of_scene(scene)), scene)
 
   once = how.of_scene(scene)
   twice = how.of_scene(once)

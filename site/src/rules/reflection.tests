@@ -59,18 +59,21 @@ test "each look of the library becomes one that its card lists, and comes back a
   }
 }
 
-test "scenes are alike whatever their turns are called, but not with another tile or palette" {
+test "scenes count as equal whatever their turns are called, but not with another tile or palette" {
   water = dotted([], ground: :water, swaps: [:winter])
   scene = Scene().after_putting(middle, as_drawn(water))
-  expect are_alike(scene, scene.after_putting(middle, look_of(water, :left)))
+  expect are_equal_but_for_turn_names(scene, scene.after_putting(middle, look_of(water, :left)))
   for other in [
     none,
     some(look_of(water, :unturned, :winter)),
     some(as_drawn(dotted([], ground: :water, id: 1))),
   ] {
-    expect not are_alike(scene, scene.after_putting(middle, other))
+    expect not are_equal_but_for_turn_names(scene, scene.after_putting(middle, other))
   }
 
   dot = Scene().after_putting(middle, as_drawn(dotted([(2, 0)])))
-  expect not are_alike(dot, dot.after_putting(middle, look_of(dotted([(2, 0)]), :left)))
+  expect not are_equal_but_for_turn_names(
+    dot,
+    dot.after_putting(middle, look_of(dotted([(2, 0)]), :left)),
+  )
 }

@@ -65,7 +65,7 @@ pub fn Saved.of(scene: Scene) -> Saved {
 
   // Taking `records` a part at a time keeps the search short.
   prove placements.all_distinct(placed => placed.cell())
-  prove every placed in placements { shows(scene, placed) }
+  prove every placed in placements { describes(placed, scene) }
   Saved { placements }
 }
 
@@ -83,7 +83,8 @@ fn placement_of(look: Look, cell: Cell) -> Placement {
   }
 }
 
-spec fn shows(scene: Scene, placed: Placement) -> Bool {
+// The entry names the tile, turn and palette that are in its cell.
+spec fn describes(placed: Placement, scene: Scene) -> Bool {
   scene.at(Cell { column: placed.column, row: placed.row }) is some(look)
     and placed.id() == look.tile.id
     and look.turn == placed.turn
@@ -94,7 +95,7 @@ spec fn shows(scene: Scene, placed: Placement) -> Bool {
 spec fn records(saved: Saved, scene: Scene) -> Bool {
   saved.illegible_cells.is_empty()
     and saved.placements.all_distinct(placed => placed.cell())
-    and (every placed in saved.placements { shows(scene, placed) })
+    and (every placed in saved.placements { describes(placed, scene) })
     and (every cell: Cell {
       scene.at(cell) is none or any placed in saved.placements {
         placed.column == cell.column and placed.row == cell.row

@@ -56,8 +56,9 @@ pub fn Scene.at(self, cell: Cell) -> read Look? { @looks[cell.index()] }
 
 pub fn Scene.is_hole(self, cell: Cell) -> Bool { @at(cell) is none }
 
+// Whether the cell has that tile and those pixels, whatever their turn and palette are called.
 pub fn Scene.shows(self, cell: Cell, look: Look) -> Bool {
-  @at(cell) is some(placed) and look.is_like(placed)
+  @at(cell) is some(placed) and look.has_same_tile_and_pixels(placed)
 }
 
 pub spec fn Scene.tile_count(self) -> Int { @looks.count(look => look is not none) }

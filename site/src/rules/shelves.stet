@@ -1,7 +1,7 @@
 // The two lists that an artist sees, and what they promise about the scene.
 import ./fit { clashes, fits_exactly }
 import ./look { Look, has_no_twins }
-import ./offers { Filters, Offer, deserves_listing, is_closest_first, is_sound, is_wanted }
+import ./offers { Filters, Offer, deserves_listing, is_closest_first, is_valid_card, is_wanted }
 import ./scene { Cell, Scene }
 import ./search { Candidate, has_every_fit, is_truthful, repeats_no_look }
 
@@ -25,7 +25,7 @@ pub proof fn shelves_tell_the_truth(library: [Look], scene: Scene, cell: Cell, f
   claim if search.search(library, scene, cell) returns candidates
       and offers.offers(candidates, filters) returns listed
       and shelve(listed) returns shelves {
-    shows_only_fits(shelves, library, scene, cell, filters)
+    lists_only_fits(shelves, library, scene, cell, filters)
       and loses_no_fit(shelves, library, scene, cell, filters)
       and repeats_nothing(shelves, library)
       and is_closest_first(shelves.near)
@@ -48,7 +48,7 @@ spec fn is_split(shelves: Shelves, listed: [Offer]) -> Bool {
 }
 
 // Every way on a card under "Exact fits" is exact, and none under "Near fits" is.
-spec fn shows_only_fits(
+spec fn lists_only_fits(
   shelves: Shelves,
   library: [Look],
   scene: Scene,
@@ -86,14 +86,14 @@ spec fn loses_no_fit(
     if not is_wanted(look, filters) {
       true
     } else if fits_exactly(scene, cell, look.picture) {
-      shows(shelves.exact, look)
+      lists(shelves.exact, look)
     } else if clashes(scene, cell, look.picture).size <= filters.tolerance {
-      shows(shelves.near, look) or any offer in shelves.exact { offer.tile_id == look.tile.id }
+      lists(shelves.near, look) or any offer in shelves.exact { offer.tile_id == look.tile.id }
     }
   }
 }
 
-spec fn shows(shelf: [Offer], look: Look) -> Bool {
+spec fn lists(shelf: [Offer], look: Look) -> Bool {
   any offer in shelf {
     any way in offer.ways { way.look == look }
   }
@@ -121,9 +121,9 @@ proof fn only_fits_are_shown(
     is_truthful(found, library, scene, cell) and library.has(found.look)
   }
 
-  require every offer in listed { is_sound(offer, candidates, filters) }
+  require every offer in listed { is_valid_card(offer, candidates, filters) }
   require is_split(shelves, listed)
-  claim shows_only_fits(shelves, library, scene, cell, filters)
+  claim lists_only_fits(shelves, library, scene, cell, filters)
 }
 
 proof fn no_fit_is_lost(
@@ -136,7 +136,7 @@ proof fn no_fit_is_lost(
   filters: Filters,
 ) {
   require has_every_fit(candidates, library, scene, cell)
-  require every offer in listed { is_sound(offer, candidates, filters) }
+  require every offer in listed { is_valid_card(offer, candidates, filters) }
   require every found in candidates {
     if deserves_listing(found, candidates, filters) {
       any offer in listed { offer.ways.has(found) }

@@ -49,7 +49,7 @@ live tried_way = @listed
 
 // A card that says "Placed" stands for the cell's own look, and that's what a click leaves there.
 pub live previewed = @tried_way.map(way => {
-  if @placed is some(own) and own.look.is_like(way.look) { own } else { way }
+  if @placed is some(own) and own.look.has_same_tile_and_pixels(way.look) { own } else { way }
 })
 
 // How well the tile that's in the selected cell fits there.

@@ -6,7 +6,7 @@ import ../art/bitmap { Bitmap }
 import ../rules/drawn { Drawn, InUse }
 import ../rules/history { NoRoom, Version }
 import ../rules/look { Look }
-import ../rules/reflection { Reflection, are_alike }
+import ../rules/reflection { Reflection, are_equal_but_for_turn_names }
 import ../rules/saved { Saved }
 import ../rules/scene { Cell, Scene, all_cells, names_of }
 import ../rules/survey
@@ -26,11 +26,11 @@ pub live can_redo = store.can_redo
 // This has the scene as it's shown and not as it's stored, so that no Undo brings damage back.
 fn current_version() -> Version { Version { scene: Saved.of(@scene), drawn: library.drawn } }
 
-fn is_showing(next: Scene, drawn: Drawn) -> Bool { next == @scene and drawn == library.drawn }
+fn is_current(next: Scene, drawn: Drawn) -> Bool { next == @scene and drawn == library.drawn }
 
 // Returns false if another tab got there first.
 fn change_to(next: Scene, drawn: Drawn) -> Bool {
-  if is_showing(next, drawn) { return true }
+  if is_current(next, drawn) { return true }
   store.step(current_version(), Version { scene: Saved.of(next), drawn })
 }
 
@@ -87,11 +87,11 @@ pub fn fill_holes() {
 // Returns false if another tab got there first.
 pub fn reflect(how: Reflection) -> Bool {
   next = how.of_scene(@scene)
-  is_same = are_alike(next, @scene)
-  if not is_same and not change_to(next, library.drawn) { return false }
+  changes_nothing = are_equal_but_for_turn_names(next, @scene)
+  if not changes_nothing and not change_to(next, library.drawn) { return false }
 
   done = if how == :mirror { "Mirrored" } else { "Flipped" }
-  var said = "{done} the scene{if is_same { ", which changed nothing" } else { "" }}."
+  var said = "{done} the scene{if changes_nothing { ", which changed nothing" } else { "" }}."
   upright = all_cells.count(cell => next.at(cell) is some(look) and look.tile.is_upright)
   if upright > 0 {
     said.add(" {upright.with_noun("upright tile wasn't", "upright tiles weren't")} turned.")
@@ -104,5 +104,5 @@ pub fn reflect(how: Reflection) -> Bool {
 // Returns false if another tab got there first.
 internal fn replace_all(next: Scene, drawn: Drawn) -> Bool {
   // Even if it's showing already, what's stored may be damaged, or another tab's.
-  if is_showing(next, drawn) { store.save(current_version()) } else { change_to(next, drawn) }
+  if is_current(next, drawn) { store.save(current_version()) } else { change_to(next, drawn) }
 }

@@ -57,8 +57,8 @@ view Allowances() {
   <label class="allowance">
     <input
       type="checkbox"
-      checked={finder.filters.allows_recolors}
-      on.change={finder.set_filters(Filters { ..finder.filters, allows_recolors: checked })}
+      checked={finder.filters.allows_swaps}
+      on.change={finder.set_filters(Filters { ..finder.filters, allows_swaps: checked })}
     />
     "Palette swaps"
   </label>

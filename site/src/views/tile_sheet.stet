@@ -85,7 +85,7 @@ view AllLooks(chosen: Look) {
         class="plain"
         class.joins={not holes_joined_by(work.scene, look).is_empty()}
         aria-label={words.treatment(look)}
-        aria-pressed={look.is_like(chosen)}
+        aria-pressed={look.has_same_tile_and_pixels(chosen)}
         on.click={open(look)}
       >
         <TileImage look={look}/>

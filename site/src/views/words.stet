@@ -9,7 +9,7 @@ pub fn title(look: Look) -> Text { "{look.tile.name} by {look.tile.artist.label}
 // What has been done to the tile.
 pub fn treatment(look: Look) -> Text {
   turn = if look.tile.is_upright { "Upright" } else { look.turn.label }
-  if look.is_recolored() { "{turn}, {look.palette.name} swap" } else { turn }
+  if look.is_swapped() { "{turn}, {look.palette.name} swap" } else { turn }
 }
 
 pub fn subtitle(look: Look) -> Text { "{look.tile.terrain.label} · {treatment(look)}" }

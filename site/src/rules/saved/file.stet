@@ -45,12 +45,12 @@ spec fn are_generated(tiles: [Frozen<Tile>]) -> Bool {
   tiles.all_distinct(tile => tile.id) and every tile in tiles { not tile.is_drawn() }
 }
 
-spec fn is_same(scene: Scene, other: Scene) -> Bool {
+spec fn are_equal_in_every_cell(scene: Scene, other: Scene) -> Bool {
   every cell: Cell { scene.at(cell) == other.at(cell) }
 }
 
 spec fn gives_back(opened: Opened, scene: Scene) -> Bool {
-  is_same(opened.restored.scene, scene)
+  are_equal_in_every_cell(opened.restored.scene, scene)
     and opened.restored.left_out == 0
     and opened.carried.damaged == 0
     and opened.carried.surplus == 0

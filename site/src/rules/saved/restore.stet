@@ -27,7 +27,7 @@ pub fn Saved.restore(self, tiles: [Frozen<Tile>]) -> Restored {
 
   // If there's nothing to report, nothing was lost.
   claim if result.left_out == 0 {
-    @illegible_cells.is_empty() and every placed in @placements { shows(result.scene, placed) }
+    @illegible_cells.is_empty() and every placed in @placements { describes(placed, result.scene) }
   }
 
   // The page shows only what it has saved and restored, so every placing relies on this.
@@ -49,7 +49,7 @@ pub fn Saved.restore(self, tiles: [Frozen<Tile>]) -> Restored {
     }
 
     invariant if left_out_cells.is_empty() {
-      @illegible_cells.is_empty() and every done in @placements[..at] { shows(scene, done) }
+      @illegible_cells.is_empty() and every done in @placements[..at] { describes(done, scene) }
     }
 
     invariant every original: Scene {
@@ -86,7 +86,7 @@ spec fn has_last_usable(scene: Scene, placements: [Placement], tiles: [Frozen<Ti
   every cell: Cell {
     scene.at(cell) is none or any at in 0..placements.size {
       placements[at].cell() == cell
-        and shows(scene, placements[at])
+        and describes(placements[at], scene)
         and every later in at + 1..placements.size {
           placements[later].cell() != cell or not is_usable(placements[later], tiles)
         }
