@@ -72,15 +72,9 @@ pub spec fn deserves_listing(way: Candidate, candidates: [Candidate], filters: F
 pub fn offers(candidates: [Candidate], filters: Filters) -> List<Offer> {
   claim every offer in result { is_valid_card(offer, candidates, filters) }
 
+  // Nothing is lost. That covers every exact fit, unless a filter hides it.
   claim every found in candidates {
     if deserves_listing(found, candidates, filters) {
-      any offer in result { offer.ways.has(found) }
-    }
-  }
-
-  // No exact fit is lost, unless a filter hides it.
-  claim every found in candidates {
-    if found.is_exact() and filters.admits(found) {
       any offer in result { offer.ways.has(found) }
     }
   }

@@ -23,9 +23,11 @@ pub fn search(library: [Look], scene: Scene, cell: Cell) -> List<Candidate> {
   // Nothing that fits is left out, and nothing is repeated or made up.
   claim result.map(found => found.look)
     == library.filter(look => clashes(scene, cell, look.picture).size <= most_clashes)
-  claim every found in result { library.has(found.look) }
-  claim has_every_fit(result, library, scene, cell)
   claim if has_no_twins(library) { repeats_no_look(result) }
+
+  // `no_fit_is_lost` in shelves.stet needs it said a look at a time, with each one's count of
+  // clashes.
+  claim has_every_fit(result, library, scene, cell)
 
   answerable = Side.all.map(side => answerable_edges(library, scene, cell, side))
   var candidates = List<Candidate>()
