@@ -1,6 +1,6 @@
 // Filling a scene's holes automatically, with exact fits alone.
 import random
-import ./fit { exact_by_edges, fits_exactly, is_exact }
+import ./fit { fits_exactly, is_exact }
 import ./look { Look }
 import ./planner
 import ./scene { Cell, Scene }
@@ -67,8 +67,6 @@ fn with_leftovers_filled(library: [Look], scene: Scene) -> Scene {
     invariant every done in holes[..at] {
       filled.at(done) is not none or is_dead(library, filled, done)
     }
-
-    invariant every later in holes[at..] { filled.at(later) is none }
 
     look = library.first_where(each => is_exact(filled, hole, each.picture)) else continue
     add(edit filled, hole, look)

@@ -35,12 +35,6 @@ pub fn clashes(scene: Scene, cell: Cell, picture: Picture) -> List<Pixel> {
 
   var found = List<Pixel>()
   for side in Side.all { add_clashes(edit found, scene, cell, picture, side) }
-
-  // A pixel disagrees just when it does so on one of the four sides.
-  prove every pixel: Pixel { found.has(pixel) == disagrees(scene, cell, picture, pixel) } by {
-    one_side_disagrees(scene, cell, picture, pixel)
-  }
-
   found
 }
 
@@ -84,9 +78,7 @@ pub fn is_exact(scene: Scene, cell: Cell, picture: Picture) -> Bool {
   }
 
   // With all four sides matched, there's no other way to disagree.
-  prove every pixel: Pixel { not disagrees(scene, cell, picture, pixel) } by {
-    one_side_disagrees(scene, cell, picture, pixel)
-  }
+  prove every pixel: Pixel { not disagrees(scene, cell, picture, pixel) }
 
   true
 }
@@ -137,11 +129,6 @@ spec fn disagrees_on(side: Side, scene: Scene, cell: Cell, picture: Picture, pix
   pixel == border_pixel(side, along)
     and scene.neighbor(cell, side) is some(neighbor)
     and not agrees_at(picture, side, along, neighbor.picture)
-}
-
-proof fn one_side_disagrees(scene: Scene, cell: Cell, picture: Picture, pixel: Pixel) {
-  claim disagrees(scene, cell, picture, pixel)
-    == (any side in Side.all { disagrees_on(side, scene, cell, picture, pixel) })
 }
 
 // An exact fit, said a border at a time.

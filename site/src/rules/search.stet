@@ -25,8 +25,7 @@ pub fn search(library: [Look], scene: Scene, cell: Cell) -> List<Candidate> {
     == library.filter(look => clashes(scene, cell, look.picture).size <= most_clashes)
   claim if has_no_twins(library) { repeats_no_look(result) }
 
-  // `no_fit_is_lost` in shelves.stet needs it said a look at a time, with each one's count of
-  // clashes.
+  // `no_fit_is_lost`, in shelves.stet, needs each fit to be found with its count of clashes.
   claim has_every_fit(result, library, scene, cell)
 
   answerable = Side.all.map(side => answerable_edges(library, scene, cell, side))
