@@ -25,7 +25,7 @@ pub view Board() {
         if finder.selected is some(cell) and finder.previewed is some(way) {
           <Preview way={way} cell={cell}/>
         } else {
-          <Faults scene={work.scene} dead_holes={work.dead_holes}/>
+          <Faults scene={work.scene} misfits={work.misfits} dead_holes={work.dead_holes}/>
         }
       </svg>
       <div class="cells" on.keyup={if event.key == "Tab" { @zoom = showing(tab_stop(), @zoom) }}>
@@ -81,8 +81,9 @@ fn contents(cell: Cell) -> Text {
   if work.scene.at(cell) is some(look) { words.title(look) } else { "hole" }
 }
 
-view Faults(scene: Scene, dead_holes: [Cell]) {
-  for cell in work.misfits key cell.index() {
+// `misfits` has every cell that clashes in `scene`. Any other in it gets no marks.
+view Faults(scene: Scene, misfits: [Cell], dead_holes: [Cell]) {
+  for cell in misfits key cell.index() {
     <AtCell cell={cell}><Marks pixels={survey.clashes_at(scene, cell)}/></AtCell>
   }
   for hole in dead_holes key hole.index() { <DeadEnd hole={hole}/> }
@@ -90,10 +91,17 @@ view Faults(scene: Scene, dead_holes: [Cell]) {
 
 // The faults of the tile that's in the cell now give way to the candidate's.
 view Preview(way: Candidate, cell: Cell) {
+  // Trial covers the cell, and crosses out the dead holes beside it. A tile can't kill or revive a
+  // hole that's farther off, as `warnings_come_true` in survey.stet proves.
   elsewhere = work.dead_holes.filter(
     hole => (hole.column - cell.column).abs() + (hole.row - cell.row).abs() > 1
   )
 
-  <Faults scene={work.scene.after_putting(cell, none)} dead_holes={elsewhere}/>
+  // Lifting a tile out makes no new misfit, so there's no need to look for them again.
+  <Faults
+    scene={work.scene.after_putting(cell, none)}
+    misfits={work.misfits}
+    dead_holes={elsewhere}
+  />
   <Trial way={way} cell={cell}/>
 }
