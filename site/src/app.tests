@@ -1,7 +1,23 @@
 import test_tabs { css, open_tab, wait }
-import ./helpers/page { cards, cell, contents }
+import ./helpers/page { card, cards, cell, contents, marks, progress }
 
 with test_tabs
+
+test "the example in README.md runs as it's shown" {
+  set_time_limit(120s)
+  tab = open_tab("/")
+  expect progress(tab) == "11 holes"
+  tab.click(cell("B5"))
+  expect tab.texts(css(".exact .name")) == List.filled(5, Text("Lane"))
+  expect cards(tab, "near").has("Road end by Ines")
+  tab.hover("Place Road end by Ines")
+  expect marks(tab, ".board").size == 4
+  tab.click("Place Lane by Ines")
+  expect tab.texts(css("{card("Lane by Ines")} .placed")) == ["Placed"]
+  expect progress(tab) == "10 holes"
+  tab.click("Fill all")
+  expect progress(tab) == "Finished! Every border matches."
+}
 
 test "a gap in the road takes every lane but Bram's, which is too wide" {
   tab = open_tab("/")
