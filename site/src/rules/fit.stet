@@ -35,6 +35,10 @@ pub fn clashes(scene: Scene, cell: Cell, picture: Picture) -> List<Pixel> {
 
   var found = List<Pixel>()
   for side in Side.all { add_clashes(edit found, scene, cell, picture, side) }
+
+  // This repeats the first claim, which without it is proved only by the longer search.
+  prove every pixel: Pixel { found.has(pixel) == disagrees(scene, cell, picture, pixel) }
+
   found
 }
 
